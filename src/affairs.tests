@@ -1,0 +1,33 @@
+import ./document { Document }
+import ./habits { Habit }
+import ./patterns { letter_closings, letter_news, letter_openings }
+import ./patterns { note_demands, note_details, note_openings }
+
+fn composed(affair: Affair, patterns: [Str]) -> Text {
+  var rng = random.new(1)
+  affair.paragraph(patterns, edit rng)
+}
+
+fn all_letter_text(affair: Affair) -> Text {
+  [letter_openings, letter_news, letter_closings].map(group => composed(affair, group)).join(" ")
+}
+
+fn all_note_text(affair: Affair) -> Text {
+  [note_openings, note_details, note_demands].map(group => composed(affair, group)).join(" ")
+}
+
+test "blanks are filled from the affair" {
+  expect composed(affairs[2], ["The <animal> ate the <prize>.", "No <event>!"])
+    == "The goat ate the golden trowel. No flower fair!"
+}
+
+test "no blank is left in any pattern" {
+  affair = affairs[each(0..affairs.size)]
+  expect not (all_letter_text(affair) + all_note_text(affair)).contains("<")
+}
+
+test "every habit has plenty of chances to show" {
+  habit = each(Habit.all)
+  expect Document.parse(all_letter_text(affairs[0])).count(habit.usual) >= 8
+  expect Document.parse(all_note_text(affairs[0])).count(habit.usual) >= 5
+}
