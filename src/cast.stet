@@ -1,0 +1,92 @@
+// A case's four writers, and the letters that they're known to have written.
+import arrays
+import random { Rng }
+import ./affairs { Affair, pick }
+import ./document { Document }
+import ./evidence { Samples, count_in_letters }
+import ./habits { Style, deal_styles, writer_count }
+import ./patterns { letter_closings, letter_news, letter_openings }
+
+pub const letters_each = 3
+const news_per_letter = 4
+
+// A writer's own striking habits each show at least this often in their letters.
+const min_striking_uses = 2
+
+const first_names: List<Text> = [
+  "Ada", "Bram", "Cora", "Desmond", "Edith", "Felix", "Greta", "Hugo", "Imogen", "Jasper", "Kitty",
+  "Lionel",
+]
+
+// No two have the same initial, so that a table's columns are easy to tell apart.
+const surnames: List<Text> = [
+  "Ashdown", "Corvin", "Ellery", "Hobday", "Ibbot", "Kettle", "Larkspur", "Marlow", "Okafor",
+  "Quill", "Rudge", "Vane",
+]
+
+const addressees: List<Text> = [
+  "Aunt Maud", "Cousin Wilf", "Mother", "Barnaby", "Tilly", "Uncle Ned", "Winifred",
+]
+
+const farewells: List<Text> = ["Yours ever", "In haste", "Affectionately", "Your own", "With love"]
+
+pub data Writer { first_name: Text, surname: Text, role: Text, style: Style }
+
+pub fn Writer.name(self) -> Text { "{@first_name} {@surname}" }
+
+pub data Cast { writers: [Writer; writer_count], samples: Samples }
+
+pub fn Cast.invent(affair: Affair, edit rng: Rng) -> Cast {
+  styles = deal_styles(edit rng)
+  given = rng.sample(first_names, writer_count)
+  family = rng.sample(surnames, writer_count).sorted()
+  roles = rng.sample(affair.roles, writer_count)
+  writers = arrays.map([0, 1, 2, 3], seat => Writer {
+    first_name: given[seat],
+    surname: family[seat],
+    role: roles[seat],
+    style: styles[seat],
+  })
+
+  loop {
+    cast = Cast { writers, samples: write_letters(writers, affair, edit rng) }
+    if cast.shows_striking_habits() { return cast }
+  }
+}
+
+// An imitator has to have had something to copy.
+fn Cast.shows_striking_habits(self) -> Bool {
+  for seat, writer in @writers {
+    for habit in writer.style.quirks {
+      if habit.kind is :striking
+          and count_in_letters(@samples[seat], habit.rival) < min_striking_uses {
+        return false
+      }
+    }
+  }
+
+  true
+}
+
+// Deals the patterns out like cards, so that no sentence is in two letters.
+fn write_letters(writers: [Writer; writer_count], affair: Affair, edit rng: Rng) -> Samples {
+  total = writer_count * letters_each
+  openings = rng.sample(letter_openings, total)
+  news = rng.sample(letter_news, total * news_per_letter)
+  closings = rng.sample(letter_closings, total)
+
+  var samples: Samples = [List<Document>(); writer_count]
+  for at in 0..total {
+    var sentences: List<Str> = [openings[at]]
+    sentences.extend(news[at * news_per_letter..(at + 1) * news_per_letter])
+    sentences.push(closings[at])
+
+    seat = at % writer_count
+    greeting = "Dear {pick(addressees, edit rng)},"
+    body = affair.paragraph(sentences, edit rng)
+    farewell = "{pick(farewells, edit rng)}, {writers[seat].first_name}"
+    samples[seat].push(writers[seat].style.write("{greeting}\n{body}\n{farewell}", edit rng))
+  }
+
+  samples
+}
