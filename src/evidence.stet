@@ -73,12 +73,16 @@ pub spec fn shows(note: Document, habit: Habit) -> Bool {
   visible_uses(note, habit.usual) > 0 or visible_uses(note, habit.rival) > 0
 }
 
+// Every count is right, and each habit that the note uses is listed exactly once.
+pub spec fn describes(evidence: Evidence, note: Document, samples: Samples) -> Bool {
+  (every clue in evidence.clues { matches_text(clue, note, samples) }) and every habit: Habit {
+    evidence.clues.count(clue => clue.habit == habit) == if shows(note, habit) { 1 } else { 0 }
+  }
+}
+
 // Gathers a clue for each habit that the note uses.
 pub fn weigh(note: Document, samples: Samples) -> Evidence {
-  claim every clue in result.clues { matches_text(clue, note, samples) }
-  claim every habit: Habit {
-    result.clues.count(clue => clue.habit == habit) == if shows(note, habit) { 1 } else { 0 }
-  }
+  claim describes(result, note, samples)
 
   var clues = List<Clue>()
   for at, habit in Habit.all {

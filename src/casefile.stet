@@ -1,0 +1,123 @@
+// A whole case: the affair, the writers and the queue of disputed notes. It's all composed at the
+// start, from the case's number, and nothing in it changes afterward.
+import random { Rng }
+import ./affairs { Affair, affairs }
+import ./cast { Cast }
+import ./document { Document }
+import ./evidence { Evidence, describes, stands_out, weigh }
+import ./habits { Seat, writer_count }
+import ./patterns { note_demands, note_details, note_openings }
+
+pub type CaseNumber = Int where it >= 1
+
+pub const note_count = 8
+
+// `model` is the writer whom the author was imitating, if any.
+pub data Note { text: Document, evidence: Evidence, author: Seat, model: Seat? }
+
+// The note's counts are those of the visible text, and they don't accuse an innocent writer.
+pub spec fn is_fair(note: Note, cast: Cast) -> Bool {
+  describes(note.evidence, note.text, cast.samples) and every seat: Seat {
+    if stands_out(note.evidence, seat) { seat == note.author }
+  }
+}
+
+pub type Case {
+  pub readonly number: CaseNumber,
+  pub readonly affair: Affair,
+  pub readonly cast: Cast,
+  pub readonly notes: List<Note>,
+}
+  claim @notes.size == note_count
+  claim every note in @notes { is_fair(note, @cast) }
+
+pub fn Case.new(number: CaseNumber) -> Case {
+  var rng = random.new(number)
+  affair = affairs[rng.below(affairs.size)]
+  cast = Cast.invent(affair, edit rng)
+
+  var deck = Deck {
+    openings: copy note_openings,
+    details: copy note_details,
+    demands: copy note_demands,
+  }
+
+  var notes = List<Note>()
+  for plan in deal_plans(edit rng) {
+    notes.push(compose_note(plan, affair, cast, edit deck, edit rng))
+  }
+
+  Case { number, affair, cast, notes }
+}
+
+table Plan       | is_imitation: Bool | is_thin: Bool {
+  own_hand       | false              | false
+  imitation      | true               | false
+  thin           | false              | true
+  thin_imitation | true               | true
+}
+
+// Half of the queue is left to chance, so that the last answer can't be worked out from the others.
+fn deal_plans(edit rng: Rng) -> [Plan; note_count] {
+  var plans: [Plan; note_count] = [
+    :own_hand,
+    :imitation,
+    :imitation,
+    :thin,
+    :own_hand,
+    :own_hand,
+    :own_hand,
+    :own_hand,
+  ]
+  for edit plan in plans[note_count / 2..] {
+    plan = match rng.below(10) {
+      0..=3 => :own_hand
+      4..=6 => :imitation
+      7 => :thin
+      else => :thin_imitation
+    }
+  }
+
+  rng.shuffle(edit plans)
+  plans
+}
+
+// The patterns that no note in this case has used yet.
+type Deck { openings: List<Str>, details: List<Str>, demands: List<Str> }
+
+fn Deck.peek(self, edit rng: Rng) -> List<Str> {
+  rng.sample(@openings, 1) + rng.sample(@details, 2) + rng.sample(@demands, 1)
+}
+
+fn Deck.discard(edit self, used: [Str]) {
+  @openings.retain(pattern => not used.has(pattern))
+  @details.retain(pattern => not used.has(pattern))
+  @demands.retain(pattern => not used.has(pattern))
+}
+
+// Drafts notes until one turns out as planned. Only the choice of drafts differs between a thin
+// note and a clear one: both have four sentences, and the author's usual habits.
+fn compose_note(plan: Plan, affair: Affair, cast: Cast, edit deck: Deck, edit rng: Rng) -> Note {
+  claim is_fair(result, cast)
+
+  loop {
+    author: Seat = rng.below(writer_count)
+    apparent: Seat = if plan.is_imitation {
+      (author + rng.between(1, writer_count - 1)) % writer_count
+    } else {
+      author
+    }
+
+    style = cast.writers[author].style.imitating(cast.writers[apparent].style)
+    sentences = deck.peek(edit rng)
+    text = style.write(affair.paragraph(sentences, edit rng), edit rng)
+    evidence = weigh(text, cast.samples)
+
+    wanted: Seat? = if plan.is_thin { none } else { author }
+    if evidence.finding() == wanted
+        and evidence.clues.any(clue => clue.habit.kind is :striking and clue.in_note.rival > 0) {
+      deck.discard(sentences)
+      return Note { text, evidence, author, model: if plan.is_imitation { apparent } else { none } }
+    }
+  }
+}

@@ -1,0 +1,54 @@
+import ./habits { Habit }
+
+test "a number always gives the same case, and the next gives another" {
+  expect Case(7) == Case(7) and Case(7).notes != Case(8).notes
+  expect Case(Int.max_value()).notes.size == 8
+}
+
+test "every queue has a plain note, two imitations and a thin note" {
+  notes = Case(each(1..=30)).notes
+  expect notes.any(note => note.model is none and note.evidence.finding() == note.author)
+  expect notes.count(note => note.model is not none and note.evidence.finding() == note.author) >= 2
+  expect notes.any(note => note.evidence.finding() is none)
+}
+
+test "a note has the striking habits of the writer that it's meant to look like, and no others" {
+  case = Case(each(1..=30))
+  for note in case.notes {
+    expect note.model != note.author
+    apparent = case.cast.writers[note.model else note.author].style
+    striking = Habit.all.filter(habit => habit.kind is :striking)
+    expect striking.any(habit => note.text.count(habit.rival) > 0)
+    expect striking.all(
+      habit => note.text.count(habit.word(apparent.preference(habit).other())) == 0
+    )
+  }
+}
+
+test "an imitation keeps its author's small habits where the model's are different" {
+  var kept = 0, copied = 0
+  for number in 1..=30 {
+    case = Case(number)
+    for note in case.notes {
+      model = case.cast.writers[note.model else continue].style
+      for habit in Habit.all.filter(habit => habit.kind is :small) {
+        form = case.cast.writers[note.author].style.preference(habit)
+        if form == model.preference(habit) { continue }
+        kept += note.text.count(habit.word(form))
+        copied += note.text.count(habit.word(form.other()))
+      }
+    }
+  }
+
+  expect 100 * kept / (kept + copied) >= 85
+}
+
+test "each seat writes its share of the notes" {
+  seat = each(0..writer_count)
+  var written = 0
+  for number in 1..=30 {
+    written += Case(number).notes.count(note => note.author == seat)
+  }
+
+  expect 40 <= written <= 80
+}
