@@ -1,0 +1,93 @@
+// The player's progress through a case: one verdict on each note in turn, and the credit for it.
+import ./casefile { Case, Note, note_count }
+import ./evidence { stands_out }
+import ./habits { Seat }
+
+pub const full_credit = 10
+
+pub type Verdict = name(Seat) | too_thin
+
+pub table Outcome  | credit: Int {
+  identified       | full_credit
+  rightly_declined | full_credit
+  lucky_guess      | 3
+  too_cautious     | 3
+  wrongly_accused  | 0
+}
+
+spec fn is_below_margin(note: Note) -> Bool {
+  every seat: Seat { not stands_out(note.evidence, seat) }
+}
+
+pub fn judge(note: Note, verdict: Verdict) -> Outcome {
+  // Declining earns full credit exactly when the evidence is below the margin.
+  claim if verdict is :too_thin { (result.credit == full_credit) == is_below_margin(note) }
+
+  // Naming a writer earns it exactly when they wrote the note, and the evidence says so.
+  claim if verdict is :name(seat) {
+    (result.credit == full_credit) == (seat == note.author and stands_out(note.evidence, seat))
+  }
+
+  // It never pays to accuse an innocent writer.
+  claim if verdict is :name(seat) and seat != note.author { result.credit == 0 }
+
+  finding = note.evidence.finding()
+  match verdict {
+    :too_thin => if finding is none { :rightly_declined } else { :too_cautious }
+    :name(seat) if seat != note.author => :wrongly_accused
+    :name(seat) => if finding == seat { :identified } else { :lucky_guess }
+  }
+}
+
+// A player who goes by the visible evidence alone always earns full credit.
+pub proof fn following_the_evidence_pays(case: Case, at: Size) {
+  require at < case.notes.size
+  claim match case.notes[at].evidence.finding() {
+    some(seat) => judge(case.notes[at], :name(seat)).credit == full_credit
+    none => judge(case.notes[at], :too_thin).credit == full_credit
+  }
+}
+
+// `at` is the position in the queue of the note that's before the court.
+pub type Hearing {
+  pub readonly case: Case,
+  pub readonly at: Size = 0,
+  pub readonly verdicts: List<Verdict> = [],
+}
+  claim @at < note_count and @at <= @verdicts.size <= @at + 1
+
+  // The writers, their habits, their letters and the notes never change.
+  claim every method { identical(@case, old @case) }
+
+  // A verdict is final.
+  claim every method {
+    @verdicts.size >= (old @verdicts).size and @verdicts[..(old @verdicts).size] == old @verdicts
+  }
+
+pub fn Hearing.new(take case: Case) -> Hearing { Hearing { case } }
+
+pub fn Hearing.note(self) -> read Note { @case.notes[@at] }
+
+// The verdict on the current note, once it's been given.
+pub fn Hearing.verdict(self) -> Verdict? { @verdicts.get(@at) }
+
+pub fn Hearing.is_over(self) -> Bool { @verdicts.size == note_count }
+
+pub fn Hearing.give(edit self, verdict: Verdict) {
+  require @verdict() is none
+  claim @verdict() == verdict and @at == old @at
+
+  @verdicts.push(verdict)
+}
+
+pub fn Hearing.call_next_note(edit self) {
+  require @verdict() is not none and not @is_over()
+
+  @at += 1
+}
+
+pub fn Hearing.outcomes(self) -> List<Outcome> {
+  List.filled_by(@verdicts.size, at => judge(@case.notes[at], @verdicts[at]))
+}
+
+pub fn Hearing.credit(self) -> Int { @outcomes().sum(outcome => outcome.credit) }
