@@ -10,6 +10,9 @@ import ./patterns { note_demands, note_details, note_openings }
 
 pub type CaseNumber = Int where it >= 1
 
+// Any number makes a case, but a short one is easier to pass on to a friend.
+pub fn random_number() -> CaseNumber { 1 + Random.below(99_999) }
+
 pub const note_count = 8
 
 // `model` is the writer whom the author was imitating, if any.

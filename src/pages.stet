@@ -1,0 +1,60 @@
+// The pages that the player reads: the briefing, and each writer's letters.
+import extra/tui { Color, Run, Style }
+import ./casefile { Case, note_count }
+import ./evidence { margin }
+import ./habits { Seat, writer_count }
+import ./hearing { Outcome, full_credit }
+import ./layout { Line, bold, dim, paragraph, run }
+
+const writer_colors: [Color; writer_count] = [:cyan, :green, :magenta, :numbered(33)]
+
+pub fn writer_style(seat: Seat) -> Style { Style { color: writer_colors[seat], bold: true } }
+
+fn introduction(case: Case, seat: Seat) -> Line {
+  writer = case.cast.writers[seat]
+  [run(writer.name(), writer_style(seat)), run(", {writer.role}")]
+}
+
+fn topic(title: Str, text: Str, width: Size) -> List<Line> {
+  tui.wrap([run("{title} ", bold), run(text)], width)
+}
+
+pub fn briefing(case: Case, width: Size) -> List<Line> {
+  var lines = paragraph(
+    "{case.affair.summary} You are the court's language consultant. Each of {note_count} unsigned notes was written by one of the four people whose letters are on file.",
+    width,
+  )
+  lines.push([])
+  lines += topic(
+    "Striking habits,",
+    "such as \"thru\" or \"!!\", are easy to copy and score nothing. Some notes are imitations.",
+    width,
+  )
+  lines += topic(
+    "Small habits,",
+    "such as \"whilst\" for \"while\" or \":\" for \";\", stay with a writer. Each gives 1 point to every writer whose letters favour the form that the note favours. A tie favours neither.",
+    width,
+  )
+  lines += topic(
+    "The margin is {margin} points.",
+    "Name a writer who leads all the others by {margin} or more. If nobody does, say that the evidence is too thin.",
+    width,
+  )
+  lines += topic(
+    "Credit",
+    "is {full_credit} for that verdict, {Outcome.lucky_guess.credit} for a lucky guess, {Outcome.too_cautious.credit} for needless caution and {Outcome.wrongly_accused.credit} for accusing the innocent.",
+    width,
+  )
+  lines
+}
+
+pub fn letters(case: Case, seat: Seat, width: Size) -> List<Line> {
+  var lines: List<Line> = [introduction(case, seat)]
+  for at, letter in case.cast.samples[seat] {
+    title = "── Letter {at + 1} of {case.cast.samples[seat].size} "
+    lines.push([run(title + "─".repeat(width - title.char_count()), dim)])
+    lines += layout.set(letter, width, _ => Style {})
+  }
+
+  lines
+}
