@@ -1,11 +1,64 @@
 // What the player is looking at, and what they can do. The rules of the game are in hearing.stet.
 import ./casefile { Case, CaseNumber }
+import ./document { Document, Token }
 import ./habits { Seat }
 import ./hearing { Hearing }
+import ./layout
 
 // What's shown below the note.
-pub type Page = briefing | letters(Seat)
+pub type Page = briefing | letters(Seat) | line_up(word: Text)
 
-pub data App { hearing: Hearing, page: Page = :briefing }
+// A question on the bottom line, which takes the keys until it's answered.
+pub type Prompt = find
+
+pub data App {
+  hearing: Hearing,
+  page: Page = :briefing,
+  cursor: Size = 0,  // the position of a token in the note
+  prompt: Prompt? = none,
+  typed: Text = "",
+}
 
 pub fn App.new(number: CaseNumber) -> App { App { hearing: Hearing(Case(number)) } }
+
+// The cursor skips the marks that everyone uses alike.
+fn is_stop(token: Token) -> Bool { token.word != "." and token.word != "," }
+
+pub fn App.cursor_left(edit self) {
+  @cursor = @hearing.note().text.tokens[..@cursor].find_last_where(is_stop) else return
+}
+
+pub fn App.cursor_right(edit self) {
+  skipped = @hearing.note().text.tokens[@cursor + 1..].find_where(is_stop) else return
+  @cursor += skipped + 1
+}
+
+// Moves to the nearest word that's `rows` lower, when the note is set to this width.
+pub fn App.cursor_down(edit self, rows: Int, width: Size) {
+  note = @hearing.note().text
+  spots = layout.place(note, width)
+  here = spots[@cursor]
+  var candidates = List<Size>()
+  for at, spot in spots {
+    if spot.row == here.row + rows and is_stop(note.tokens[at]) { candidates.push(at) }
+  }
+
+  @cursor = candidates.min_by(at => (spots[at].column - here.column).abs()) else return
+}
+
+fn App.line_up(edit self, word: Str) { @page = :line_up(word) }
+
+pub fn App.line_up_at_cursor(edit self) { @line_up(@hearing.note().text.tokens[@cursor].word) }
+
+pub fn App.start_finding(edit self) { (@prompt, @typed) = (:find, "") }
+
+// Only single tokens are counted, so the prompt stays open if there are several.
+pub fn App.line_up_typed(edit self) {
+  match Document.parse(@typed).tokens {
+    [] => {}
+    [token] => @line_up(token.word)
+    else => return
+  }
+
+  @prompt = none
+}

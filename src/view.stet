@@ -4,6 +4,7 @@ import extra/tui { Style }
 import ./app { App, Page }
 import ./casefile { note_count }
 import ./layout { Line, bold, dim, run }
+import ./line_up
 import ./pages { writer_style }
 
 // A smaller screen would cut counts off, and longer lines are hard to read.
@@ -37,7 +38,10 @@ fn desk(edit app: App, width: Size) {
   disputed_note(app, width)
   tab_bar(app)
   current_page(app, width)
-  commands(edit app)
+  match app.prompt {
+    none => commands(edit app, width)
+    some(:find) => find_prompt(edit app)
+  }
 }
 
 fn draw(line: Line) { ui.styled_text(line, wraps: false) }
@@ -51,7 +55,11 @@ fn title_bar(app: App) {
 
 fn disputed_note(app: App, width: Size) {
   ui.panel("Who wrote this note? ({app.hearing.at + 1} of {note_count})", padding: (1, 0), () => {
-    for line in layout.set(app.hearing.note().text, width, _ => Style {}) { draw(line) }
+    for line in layout.set(app.hearing.note().text, width, at => Style {
+      reverse: at == app.cursor,
+    }) {
+      draw(line)
+    }
   })
 }
 
@@ -70,6 +78,7 @@ fn page_lines(app: App, width: Size) -> List<Line> {
   match app.page {
     :briefing => pages.briefing(app.hearing.case, width)
     :letters(seat) => pages.letters(app.hearing.case, seat, width)
+    :line_up(word) => line_up.page(word, app.hearing.note().text, app.hearing.case.cast, width)
   }
 }
 
@@ -89,8 +98,30 @@ fn key_hints(hints: [(Str, Str)]) {
   draw(line)
 }
 
-fn commands(edit app: App) {
-  key_hints([("j k", "scroll"), ("q", "quit")])
+fn find_prompt(edit app: App) {
+  ui.row(gap: 1, padding: (2, 0), () => {
+    ui.label("Line up one word or mark:", style: bold)
+    if ui.text_input("word", edit app.typed) { app.line_up_typed() }
+    ui.label("Esc cancel", style: dim)
+  })
+
+  if ui.is_pressed(:escape) { app.prompt = none }
+}
+
+fn commands(edit app: App, width: Size) {
+  key_hints([
+    ("←↑↓→", "word"),
+    ("Enter", "line up"),
+    ("/", "find"),
+    ("j k", "scroll"),
+    ("q", "quit"),
+  ])
+  if ui.is_pressed(:left) { app.cursor_left() }
+  if ui.is_pressed(:right) { app.cursor_right() }
+  if ui.is_pressed(:up) { app.cursor_down(-1, width) }
+  if ui.is_pressed(:down) { app.cursor_down(1, width) }
+  if ui.is_pressed(:enter) { app.line_up_at_cursor() }
+  if ui.is_pressed(:char('/')) { app.start_finding() }
   for seat, key in seat_keys {
     if ui.is_pressed(:char(key)) { app.page = :letters(seat) }
   }

@@ -1,5 +1,12 @@
 // A Session runs the view with no terminal.
 import ./casefile { CaseNumber }
+import ./habits { Habit }
+
+const up = "\x1b[A"
+const down = "\x1b[B"
+const right = "\x1b[C"
+const left = "\x1b[D"
+const escape = "\x1b"
 
 type Player { app: App, session: ui.Session }
 
@@ -47,4 +54,69 @@ test "a screen of any size can be drawn" (columns: u8, rows: u8) {
 test "a small screen asks to be enlarged" {
   var player = Player(1, each((71, 24), (80, 17)))
   expect player.press("").contains("Please enlarge")
+}
+
+test "the arrows reach every word of the note, and stop at its ends" {
+  var player = Player(each(1..=4))
+  _ = player.press(left + up)
+  for token in player.app.hearing.note().text.tokens.filter(token => token.text is not "." | ",") {
+    _ = player.press("\r")
+    expect player.app.page == :line_up(token.word)
+    _ = player.press(right)
+  }
+
+  last = player.app.cursor
+  _ = player.press(right + down)
+  expect player.app.cursor == last
+}
+
+test "down and up move by a line" {
+  var player = Player(1)
+  _ = player.press(down)
+  spots = layout.place(player.app.hearing.note().text, 76)
+  expect spots[player.app.cursor] == layout.Spot { row: 1, column: 0 }
+  _ = player.press(up)
+  expect player.app.cursor == 0
+}
+
+// The counts in the table row that begins with `label`.
+fn cells(screen: Str, label: Str) -> List<Text> {
+  line = screen.lines().first_where(row => row.starts_with("  {label} "))
+    else panic("no {label} in {screen}")
+  line[label.size + 2..].words().map(word => Text(word))
+}
+
+test "a line-up has one line for each use that it counts" {
+  habit = each(Habit.all)
+  var player = Player(2, (80, 100))
+  screen = player.press("/{habit.rival}\r")
+  is_usual_first = screen.contains("  {habit.usual} vs ")
+  label = if is_usual_first {
+    "{habit.usual} vs {habit.rival}"
+  } else {
+    "{habit.rival} vs {habit.usual}"
+  }
+
+  var sources: List<Text> = ["Note"]
+  sources += player.app.hearing.case.cast.writers.map(writer => writer.surname)
+  for at, source in sources {
+    counted = cells(screen, label)[at]
+      .split_text("–")
+      .map(number => number.to_int() else panic("{number}"))
+      .sum()
+    expect screen.lines().count(line => line.starts_with("  {source} ")) == counted
+  }
+}
+
+test "any word can be looked up, with or without capitals" {
+  var player = Player(1)
+  expect cells(player.press("/DEAR\r"), "dear") == ["0", "3", "3", "3", "3"]
+  expect cells(player.press("/ jackdaw \r"), "jackdaw") == ["0", "0", "0", "0", "0"]
+  expect player.press("/{"w".repeat(500)}\r").contains("www… 0")
+}
+
+test "a phrase isn't looked up, and Esc closes the prompt" {
+  var player = Player(1)
+  expect player.press("/on the\r").contains("Line up one word")
+  expect not player.press(escape).contains("Line up one word") and player.app.page is :briefing
 }

@@ -1,0 +1,62 @@
+// Tables of counts, with a column for the note and one for each writer.
+import extra/tui { Style }
+import ./cast { Cast }
+import ./evidence { Clue, Counts, count_in_letters }
+import ./document { Document }
+import ./habits { Form, Seat, writer_count }
+import ./layout { Line, bold, run }
+import ./pages { writer_style }
+
+const label_width = 23
+const note_width = 6
+const writer_width = 9
+
+// `cell` gives the text and style in each writer's column.
+pub fn row(label: Str, in_note: Str, style: Style, cell: fn(Seat) -> (Text, Style)) -> Line {
+  var line: Line = [
+    run(
+      tui.truncate(label, label_width - 1).pad_end(label_width) + in_note.pad_end(note_width),
+      style,
+    ),
+  ]
+  for seat in 0..writer_count {
+    (text, cell_style) = cell(seat)
+    line.push(run(text.pad_end(writer_width), cell_style))
+  }
+
+  line
+}
+
+pub fn heading(title: Str, cast: Cast) -> Line {
+  row(title, "Note", bold, seat => (cast.writers[seat].surname, writer_style(seat)))
+}
+
+// The note's own form comes first, so that a clue fits a writer whose first number is the larger.
+pub fn leading_form(clue: Clue) -> Form { clue.in_note.favourite() else :usual }
+
+fn label(clue: Clue) -> Text {
+  first = leading_form(clue)
+  "{clue.habit.word(first)} vs {clue.habit.word(first.other())}"
+}
+
+fn pair(counts: Counts, first: Form) -> Text { "{counts.uses(first)}–{counts.uses(first.other())}" }
+
+pub fn clue_row(clue: Clue) -> Line {
+  first = leading_form(clue)
+  row(
+    label(clue),
+    pair(clue.in_note, first),
+    Style {},
+    seat => (pair(clue.in_letters[seat], first), Style {}),
+  )
+}
+
+// The counts of a word that isn't a form of any habit.
+pub fn word_row(word: Str, note: Document, cast: Cast) -> Line {
+  row(
+    word,
+    "{note.count(word)}",
+    Style {},
+    seat => ("{count_in_letters(cast.samples[seat], word)}", Style {}),
+  )
+}
