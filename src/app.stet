@@ -1,12 +1,12 @@
 // What the player is looking at, and what they can do. The rules of the game are in hearing.stet.
 import ./casefile { Case, CaseNumber }
 import ./document { Document, Token }
-import ./habits { Seat }
+import ./habits { Habit, Seat }
 import ./hearing { Hearing }
 import ./layout
 
 // What's shown below the note.
-pub type Page = briefing | letters(Seat) | line_up(word: Text)
+pub type Page = briefing | letters(Seat) | line_up(word: Text) | worksheet
 
 // A question on the bottom line, which takes the keys until it's answered.
 pub type Prompt = find
@@ -14,7 +14,8 @@ pub type Prompt = find
 pub data App {
   hearing: Hearing,
   page: Page = :briefing,
-  cursor: Size = 0,  // the position of a token in the note
+  cursor: Size = 0,           // the position of a token in the note
+  spotted: List<Habit> = [],  // the note's habits that the player has lined up
   prompt: Prompt? = none,
   typed: Text = "",
 }
@@ -46,7 +47,11 @@ pub fn App.cursor_down(edit self, rows: Int, width: Size) {
   @cursor = candidates.min_by(at => (spots[at].column - here.column).abs()) else return
 }
 
-fn App.line_up(edit self, word: Str) { @page = :line_up(word) }
+fn App.line_up(edit self, word: Str) {
+  @page = :line_up(word)
+  habit = Habit.of_word(word) else return
+  if @hearing.note().evidence.clues.any(clue => clue.habit == habit) { @spotted.push_unique(habit) }
+}
 
 pub fn App.line_up_at_cursor(edit self) { @line_up(@hearing.note().text.tokens[@cursor].word) }
 

@@ -8,7 +8,10 @@ pub const writer_count = 4
 pub type Seat = Int where 0 <= it < writer_count
 
 // An imitator notices a striking habit, and overlooks a small one.
-pub type Kind = small | striking
+pub table Kind | heading: Str {
+  small        | "Small habits"
+  striking     | "Striking (no points)"
+}
 
 // Each habit is a choice between two forms. A form is one token, in lower case.
 pub table Habit | kind: Kind | usual: Str | rival: Str {

@@ -1,14 +1,24 @@
 // The pages that the player reads: the briefing, and each writer's letters.
 import extra/tui { Color, Run, Style }
 import ./casefile { Case, note_count }
+import ./document { Token }
 import ./evidence { margin }
-import ./habits { Seat, writer_count }
+import ./habits { Habit, Seat, writer_count }
 import ./hearing { Outcome, full_credit }
 import ./layout { Line, bold, dim, paragraph, run }
 
 const writer_colors: [Color; writer_count] = [:cyan, :green, :magenta, :numbered(33)]
 
 pub fn writer_style(seat: Seat) -> Style { Style { color: writer_colors[seat], bold: true } }
+
+// Colours either form of the habits in `marked`.
+pub fn token_style(token: Token, marked: [Habit]) -> Style {
+  if Habit.of_word(token.word) is some(habit) and marked.has(habit) {
+    Style { color: if habit.kind is :small { :yellow } else { :red }, bold: true, underline: true }
+  } else {
+    Style {}
+  }
+}
 
 fn introduction(case: Case, seat: Seat) -> Line {
   writer = case.cast.writers[seat]
@@ -48,12 +58,12 @@ pub fn briefing(case: Case, width: Size) -> List<Line> {
   lines
 }
 
-pub fn letters(case: Case, seat: Seat, width: Size) -> List<Line> {
+pub fn letters(case: Case, seat: Seat, marked: [Habit], width: Size) -> List<Line> {
   var lines: List<Line> = [introduction(case, seat)]
   for at, letter in case.cast.samples[seat] {
     title = "── Letter {at + 1} of {case.cast.samples[seat].size} "
     lines.push([run(title + "─".repeat(width - title.char_count()), dim)])
-    lines += layout.set(letter, width, _ => Style {})
+    lines += layout.set(letter, width, word => token_style(letter.tokens[word], marked))
   }
 
   lines

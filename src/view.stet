@@ -5,7 +5,8 @@ import ./app { App, Page }
 import ./casefile { note_count }
 import ./layout { Line, bold, dim, run }
 import ./line_up
-import ./pages { writer_style }
+import ./pages { token_style, writer_style }
+import ./worksheet
 
 // A smaller screen would cut counts off, and longer lines are hard to read.
 const min_columns = 72
@@ -55,11 +56,13 @@ fn title_bar(app: App) {
 
 fn disputed_note(app: App, width: Size) {
   ui.panel("Who wrote this note? ({app.hearing.at + 1} of {note_count})", padding: (1, 0), () => {
-    for line in layout.set(app.hearing.note().text, width, at => Style {
+    note = app.hearing.note().text
+    lines = layout.set(note, width, at => Style {
+      ..token_style(note.tokens[at], app.spotted),
       reverse: at == app.cursor,
-    }) {
-      draw(line)
-    }
+    })
+
+    for line in lines { draw(line) }
   })
 }
 
@@ -70,6 +73,7 @@ fn tab_bar(app: App) {
     tabs.push(run(" {seat_keys[seat]} {writer.surname} ", style))
   }
 
+  tabs.push(run(" w Sheet ", Style { reverse: app.page is :worksheet }))
   tabs.push(run(" ? Rules ", Style { reverse: app.page is :briefing }))
   draw(tabs)
 }
@@ -77,7 +81,8 @@ fn tab_bar(app: App) {
 fn page_lines(app: App, width: Size) -> List<Line> {
   match app.page {
     :briefing => pages.briefing(app.hearing.case, width)
-    :letters(seat) => pages.letters(app.hearing.case, seat, width)
+    :letters(seat) => pages.letters(app.hearing.case, seat, app.spotted, width)
+    :worksheet => worksheet.page(app.hearing, app.spotted, width)
     :line_up(word) => line_up.page(word, app.hearing.note().text, app.hearing.case.cast, width)
   }
 }
@@ -126,6 +131,7 @@ fn commands(edit app: App, width: Size) {
     if ui.is_pressed(:char(key)) { app.page = :letters(seat) }
   }
 
+  if ui.is_pressed(:char('w')) { app.page = :worksheet }
   if ui.is_pressed(:char('?')) { app.page = :briefing }
   if ui.is_pressed(:char('q')) { ui.quit() }
 }
