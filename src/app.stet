@@ -2,20 +2,20 @@
 import ./casefile { Case, CaseNumber }
 import ./document { Document, Token }
 import ./habits { Habit, Seat }
-import ./hearing { Hearing }
+import ./hearing { Hearing, Verdict }
 import ./layout
 
-// What's shown below the note.
+// What's shown below the note. After a verdict, the worksheet becomes the tally.
 pub type Page = briefing | letters(Seat) | line_up(word: Text) | worksheet
 
 // A question on the bottom line, which takes the keys until it's answered.
-pub type Prompt = find
+pub type Prompt = find | verdict
 
 pub data App {
   hearing: Hearing,
   page: Page = :briefing,
   cursor: Size = 0,           // the position of a token in the note
-  spotted: List<Habit> = [],  // the note's habits that the player has lined up
+  spotted: List<Habit> = [],  // the note's habits that the player lined up before the verdict
   prompt: Prompt? = none,
   typed: Text = "",
 }
@@ -49,6 +49,7 @@ pub fn App.cursor_down(edit self, rows: Int, width: Size) {
 
 fn App.line_up(edit self, word: Str) {
   @page = :line_up(word)
+  if @hearing.verdict() is not none { return }
   habit = Habit.of_word(word) else return
   if @hearing.note().evidence.clues.any(clue => clue.habit == habit) { @spotted.push_unique(habit) }
 }
@@ -66,4 +67,20 @@ pub fn App.line_up_typed(edit self) {
   }
 
   @prompt = none
+}
+
+// The habits to colour in the text. A verdict reveals those that the player missed.
+pub fn App.marked(self) -> List<Habit> {
+  if @hearing.verdict() is none { return @spotted }
+  @hearing.note().evidence.clues.map(clue => clue.habit)
+}
+
+pub fn App.give(edit self, verdict: Verdict) {
+  @hearing.give(verdict)
+  (@prompt, @page) = (none, :worksheet)
+}
+
+pub fn App.call_next_note(edit self) {
+  @hearing.call_next_note()
+  (@page, @cursor, @spotted) = (:worksheet, 0, [])
 }

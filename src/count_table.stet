@@ -4,7 +4,7 @@ import ./cast { Cast }
 import ./evidence { Clue, Counts, count_in_letters }
 import ./document { Document }
 import ./habits { Form, Seat, writer_count }
-import ./layout { Line, bold, run }
+import ./layout { Line, bold, dim, run }
 import ./pages { writer_style }
 
 const label_width = 23
@@ -21,7 +21,7 @@ pub fn row(label: Str, in_note: Str, style: Style, cell: fn(Seat) -> (Text, Styl
   ]
   for seat in 0..writer_count {
     (text, cell_style) = cell(seat)
-    line.push(run(text.pad_end(writer_width), cell_style))
+    line += [run(text, cell_style), run(" ".repeat(writer_width - text.char_count()))]
   }
 
   line
@@ -48,6 +48,20 @@ pub fn clue_row(clue: Clue) -> Line {
     pair(clue.in_note, first),
     Style {},
     seat => (pair(clue.in_letters[seat], first), Style {}),
+  )
+}
+
+// The same, with a tick for each writer whom the clue fits.
+pub fn marked_row(clue: Clue, is_missed: Bool) -> Line {
+  first = leading_form(clue)
+  row(
+    label(clue) + if is_missed { " *" } else { "" },
+    pair(clue.in_note, first),
+    Style {},
+    seat => {
+      counts = pair(clue.in_letters[seat], first)
+      if clue.fits(seat) { ("{counts} ✓", writer_style(seat)) } else { (counts, dim) }
+    },
   )
 }
 

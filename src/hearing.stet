@@ -7,12 +7,12 @@ pub const full_credit = 10
 
 pub type Verdict = name(Seat) | too_thin
 
-pub table Outcome  | credit: Int {
-  identified       | full_credit
-  rightly_declined | full_credit
-  lucky_guess      | 3
-  too_cautious     | 3
-  wrongly_accused  | 0
+pub table Outcome  | credit: Int | title: Str {
+  identified       | full_credit | "Well named"
+  rightly_declined | full_credit | "Rightly declined"
+  lucky_guess      | 3           | "A lucky guess"
+  too_cautious     | 3           | "Too cautious"
+  wrongly_accused  | 0           | "Wrongly accused"
 }
 
 spec fn is_below_margin(note: Note) -> Bool {

@@ -6,6 +6,7 @@ import ./casefile { note_count }
 import ./layout { Line, bold, dim, run }
 import ./line_up
 import ./pages { token_style, writer_style }
+import ./tally
 import ./worksheet
 
 // A smaller screen would cut counts off, and longer lines are hard to read.
@@ -41,6 +42,7 @@ fn desk(edit app: App, width: Size) {
   current_page(app, width)
   match app.prompt {
     none => commands(edit app, width)
+    some(:verdict) => verdict_prompt(edit app)
     some(:find) => find_prompt(edit app)
   }
 }
@@ -51,14 +53,17 @@ fn title_bar(app: App) {
   case = app.hearing.case
   ui.row(padding: (1, 0), () => {
     draw([run(case.affair.title, bold), run("  case {case.number}", dim)])
+    ui.spacer()
+    draw([run("Credit ", dim), run("{app.hearing.credit()}", bold)])
   })
 }
 
 fn disputed_note(app: App, width: Size) {
   ui.panel("Who wrote this note? ({app.hearing.at + 1} of {note_count})", padding: (1, 0), () => {
     note = app.hearing.note().text
+    marked = app.marked()
     lines = layout.set(note, width, at => Style {
-      ..token_style(note.tokens[at], app.spotted),
+      ..token_style(note.tokens[at], marked),
       reverse: at == app.cursor,
     })
 
@@ -73,7 +78,8 @@ fn tab_bar(app: App) {
     tabs.push(run(" {seat_keys[seat]} {writer.surname} ", style))
   }
 
-  tabs.push(run(" w Sheet ", Style { reverse: app.page is :worksheet }))
+  sheet = if app.hearing.verdict() is none { "Sheet" } else { "Tally" }
+  tabs.push(run(" w {sheet} ", Style { reverse: app.page is :worksheet }))
   tabs.push(run(" ? Rules ", Style { reverse: app.page is :briefing }))
   draw(tabs)
 }
@@ -81,7 +87,9 @@ fn tab_bar(app: App) {
 fn page_lines(app: App, width: Size) -> List<Line> {
   match app.page {
     :briefing => pages.briefing(app.hearing.case, width)
-    :letters(seat) => pages.letters(app.hearing.case, seat, app.spotted, width)
+    :letters(seat) => pages.letters(app.hearing.case, seat, app.marked(), width)
+    :worksheet if app.hearing.verdict() is some(verdict) =>
+      tally.page(app.hearing.note(), verdict, app.hearing.case.cast, app.spotted, width)
     :worksheet => worksheet.page(app.hearing, app.spotted, width)
     :line_up(word) => line_up.page(word, app.hearing.note().text, app.hearing.case.cast, width)
   }
@@ -91,7 +99,7 @@ fn current_page(app: App, width: Size) {
   lines = page_lines(app, width)
 
   // The list is named after its page, so that another page starts at the top.
-  name = "{app.page}"
+  name = "{app.page} {app.hearing.at} {app.hearing.verdicts.size}"
   ui.scroll_list(name, lines.size, takes_focus: false, at => draw([run("  ")] + lines[at]))
   if ui.is_pressed(:char('j')) { ui.scroll_by(name, 3) }
   if ui.is_pressed(:char('k')) { ui.scroll_by(name, -3) }
@@ -113,12 +121,32 @@ fn find_prompt(edit app: App) {
   if ui.is_pressed(:escape) { app.prompt = none }
 }
 
+fn verdict_prompt(edit app: App) {
+  var choices: Line = [run("  Name", bold)]
+  for seat, writer in app.hearing.case.cast.writers {
+    choices.push(run(" {seat_keys[seat]} {writer.surname}", writer_style(seat)))
+  }
+
+  draw(choices + [run("  t too thin", bold), run("  Esc back", dim)])
+  for seat, key in seat_keys {
+    if ui.is_pressed(:char(key)) { app.give(:name(seat)) }
+  }
+
+  if ui.is_pressed(:char('t')) { app.give(:too_thin) }
+  if ui.is_pressed(:escape) { app.prompt = none }
+}
+
+fn next_step(app: App) -> (Str, Str) {
+  if app.hearing.verdict() is none { ("v", "verdict") } else { ("n", "next") }
+}
+
 fn commands(edit app: App, width: Size) {
   key_hints([
     ("←↑↓→", "word"),
     ("Enter", "line up"),
     ("/", "find"),
     ("j k", "scroll"),
+    next_step(app),
     ("q", "quit"),
   ])
   if ui.is_pressed(:left) { app.cursor_left() }
@@ -129,6 +157,12 @@ fn commands(edit app: App, width: Size) {
   if ui.is_pressed(:char('/')) { app.start_finding() }
   for seat, key in seat_keys {
     if ui.is_pressed(:char(key)) { app.page = :letters(seat) }
+  }
+
+  if app.hearing.verdict() is none {
+    if ui.is_pressed(:char('v')) { app.prompt = :verdict }
+  } else if not app.hearing.is_over() and ui.is_pressed(:char('n')) {
+    app.call_next_note()
   }
 
   if ui.is_pressed(:char('w')) { app.page = :worksheet }

@@ -131,3 +131,29 @@ test "the worksheet collects the note's habits as they're lined up, and no other
     expect screen.lines().count(line => line.contains("–") and line.contains(" vs ")) == at + 1
   }
 }
+
+test "a verdict can be backed out of, but not given twice or skipped" {
+  var player = Player(1)
+  expect player.press("nv").contains("t too thin")
+  _ = player.press(escape)
+  expect player.app.hearing.at == 0 and player.app.hearing.verdicts.is_empty()
+  _ = player.press("v2vtv3")
+  expect player.app.hearing.verdicts == [:name(1)]
+  expect player.press("n").contains("(2 of 8)")
+}
+
+test "the answer isn't on any page before the verdict" {
+  var player = Player(each(1..=3), (80, 60))
+  clues = player.app.hearing.note().evidence.clues
+  for clue in clues { _ = player.press("/{clue.habit.usual}\r") }
+  screen = prose(player.press(each("", "w", "?", "1", "v")))
+  expect ["wrote it", "imitating", "✓", "Points"].all(secret => not screen.contains(secret))
+}
+
+test "the tally stars the clues that weren't lined up before the verdict" {
+  var player = Player(1, (80, 60))
+  clues = player.app.hearing.note().evidence.clues
+  screen = player.press("/{clues[0].habit.usual}\rvt/{clues[1].habit.usual}\rw")
+  expect screen.lines().count(line => line.contains(" vs ") and line.contains(" * "))
+    == clues.size - 1
+}
