@@ -6,10 +6,10 @@ import ./hearing { Hearing, Verdict }
 import ./layout
 
 // What's shown below the note. After a verdict, the worksheet becomes the tally.
-pub type Page = briefing | letters(Seat) | line_up(word: Text) | worksheet
+pub type Page = briefing | letters(Seat) | line_up(word: Text) | worksheet | summary
 
 // A question on the bottom line, which takes the keys until it's answered.
-pub type Prompt = find | verdict
+pub type Prompt = find | verdict | quit
 
 pub data App {
   hearing: Hearing,
@@ -83,4 +83,9 @@ pub fn App.give(edit self, verdict: Verdict) {
 pub fn App.call_next_note(edit self) {
   @hearing.call_next_note()
   (@page, @cursor, @spotted) = (:worksheet, 0, [])
+}
+
+// Nothing is saved, so quitting partway through a case loses work.
+pub fn App.has_work_to_lose(self) -> Bool {
+  not @hearing.is_over() and not (@hearing.verdicts.is_empty() and @spotted.is_empty())
 }

@@ -6,6 +6,7 @@ import ./casefile { note_count }
 import ./layout { Line, bold, dim, run }
 import ./line_up
 import ./pages { token_style, writer_style }
+import ./summary
 import ./tally
 import ./worksheet
 
@@ -37,12 +38,13 @@ pub fn show(edit app: App) {
 
 fn desk(edit app: App, width: Size) {
   title_bar(app)
-  disputed_note(app, width)
+  if app.page is not :summary { disputed_note(app, width) }
   tab_bar(app)
   current_page(app, width)
   match app.prompt {
     none => commands(edit app, width)
     some(:verdict) => verdict_prompt(edit app)
+    some(:quit) => quit_prompt(edit app)
     some(:find) => find_prompt(edit app)
   }
 }
@@ -90,6 +92,7 @@ fn page_lines(app: App, width: Size) -> List<Line> {
     :letters(seat) => pages.letters(app.hearing.case, seat, app.marked(), width)
     :worksheet if app.hearing.verdict() is some(verdict) =>
       tally.page(app.hearing.note(), verdict, app.hearing.case.cast, app.spotted, width)
+    :summary => summary.page(app.hearing, width)
     :worksheet => worksheet.page(app.hearing, app.spotted, width)
     :line_up(word) => line_up.page(word, app.hearing.note().text, app.hearing.case.cast, width)
   }
@@ -136,36 +139,55 @@ fn verdict_prompt(edit app: App) {
   if ui.is_pressed(:escape) { app.prompt = none }
 }
 
-fn next_step(app: App) -> (Str, Str) {
-  if app.hearing.verdict() is none { ("v", "verdict") } else { ("n", "next") }
+fn quit_prompt(edit app: App) {
+  key_hints([("Abandon this case?", ""), ("y", "quit"), ("Esc", "back")])
+  if ui.is_pressed(:char('y')) { ui.quit() }
+  if ui.is_pressed(:escape) or ui.is_pressed(:char('n')) { app.prompt = none }
 }
 
-fn commands(edit app: App, width: Size) {
-  key_hints([
-    ("←↑↓→", "word"),
-    ("Enter", "line up"),
-    ("/", "find"),
-    ("j k", "scroll"),
-    next_step(app),
-    ("q", "quit"),
-  ])
+// Handles the one key that moves the case along, and returns its hint.
+fn next_step(edit app: App) -> (Str, Str) {
+  if app.hearing.verdict() is none {
+    if ui.is_pressed(:char('v')) { app.prompt = :verdict }
+    ("v", "verdict")
+  } else if not app.hearing.is_over() {
+    if ui.is_pressed(:char('n')) { app.call_next_note() }
+    ("n", "next note")
+  } else if app.page is not :summary {
+    if ui.is_pressed(:char('n')) { app.page = :summary }
+    ("n", "sum up")
+  } else {
+    if ui.is_pressed(:char('n')) { app = App(casefile.random_number()) }
+    ("n", "new case")
+  }
+}
+
+fn cursor_keys(edit app: App, width: Size) {
   if ui.is_pressed(:left) { app.cursor_left() }
   if ui.is_pressed(:right) { app.cursor_right() }
   if ui.is_pressed(:up) { app.cursor_down(-1, width) }
   if ui.is_pressed(:down) { app.cursor_down(1, width) }
   if ui.is_pressed(:enter) { app.line_up_at_cursor() }
-  if ui.is_pressed(:char('/')) { app.start_finding() }
+}
+
+fn commands(edit app: App, width: Size) {
+  var hints = List<(Str, Str)>()
+  if app.page is not :summary {
+    cursor_keys(edit app, width)
+    hints = [("←↑↓→", "word"), ("Enter", "line up")]
+  }
+
+  hints += [("/", "find"), ("j k", "scroll"), next_step(edit app), ("q", "quit")]
+  key_hints(hints)
+
   for seat, key in seat_keys {
     if ui.is_pressed(:char(key)) { app.page = :letters(seat) }
   }
 
-  if app.hearing.verdict() is none {
-    if ui.is_pressed(:char('v')) { app.prompt = :verdict }
-  } else if not app.hearing.is_over() and ui.is_pressed(:char('n')) {
-    app.call_next_note()
-  }
-
+  if ui.is_pressed(:char('/')) { app.start_finding() }
   if ui.is_pressed(:char('w')) { app.page = :worksheet }
   if ui.is_pressed(:char('?')) { app.page = :briefing }
-  if ui.is_pressed(:char('q')) { ui.quit() }
+  if ui.is_pressed(:char('q')) {
+    if app.has_work_to_lose() { app.prompt = :quit } else { ui.quit() }
+  }
 }

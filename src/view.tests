@@ -157,3 +157,34 @@ test "the tally stars the clues that weren't lined up before the verdict" {
   expect screen.lines().count(line => line.contains(" vs ") and line.contains(" * "))
     == clues.size - 1
 }
+
+test "a case ends with a summary, and then another begins" {
+  var player = Player(5)
+  screen = player.press("vtn".repeat(8))
+  thin = player.app.hearing.case.notes.count(note => note.evidence.finding() is none)
+  expect screen.contains("Case closed: {10 * thin + 3 * (8 - thin)} of 80.")
+  expect screen.count("Rightly declined") == thin and screen.count("Too cautious") == 8 - thin
+  expect player.press("n").contains("(1 of 8)") and player.app.hearing.credit() == 0
+}
+
+test "q asks first if there's work to lose" {
+  var player = Player(5)
+  expect player.press(each("vt", "vtn") + "q").contains("Abandon this case?")
+  expect not player.press("n").contains("Abandon") and player.app.hearing.verdicts.size == 1
+}
+
+test "no keys change the case, or put the cursor off the note" (choices: List<u8>) {
+  var player = Player(5)
+  case = player.app.hearing.case
+  _ = player.press("")
+  for choice in choices {
+    // From here, n would begin another case.
+    if player.app.page is :summary { return }
+    events = player.session.active_events()
+    player.session.send_event(events[choice % events.size])
+    _ = player.press("")
+    expect player.app.cursor < player.app.hearing.note().text.tokens.size
+  }
+
+  expect player.app.hearing.case == case
+}
