@@ -5,7 +5,7 @@
 - It doesn't say what the other verdicts earn. Here a lucky guess on thin evidence, or declining on enough evidence, earns 3 out of 10, and naming an innocent writer earns nothing.
 
 ## Rules that must always hold
-1. Every count that I'm shown matches the note and the letters that I can read, and the tally leaves out no clue.
+1. Every count that I'm shown matches the note and the letters that I can read, and the tally leaves out no clue that scores.
 2. If the visible evidence is below the stated margin, I get full credit for naming nobody.
 3. If the evidence meets the margin, it points at the real author, and I get full credit for naming them.
 4. A writer's habits, and the letters on file, never change during a case.

@@ -72,7 +72,7 @@ pub fn App.line_up_typed(edit self) {
 // The habits to colour in the text. A verdict reveals those that the player missed.
 pub fn App.marked(self) -> List<Habit> {
   if @hearing.verdict() is none { return @spotted }
-  @hearing.note().evidence.clues.map(clue => clue.habit)
+  @hearing.note().evidence.clues.filter(clue => clue.matters()).map(clue => clue.habit)
 }
 
 pub fn App.give(edit self, verdict: Verdict) {

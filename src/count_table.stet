@@ -36,7 +36,7 @@ pub fn leading_form(clue: Clue) -> Form { clue.in_note.favourite() else :usual }
 
 fn label(clue: Clue) -> Text {
   first = leading_form(clue)
-  "{clue.habit.word(first)} vs {clue.habit.word(first.other())}"
+  "{clue.habit.spelling(first)} vs {clue.habit.spelling(first.other())}"
 }
 
 fn pair(counts: Counts, first: Form) -> Text { "{counts.uses(first)}–{counts.uses(first.other())}" }

@@ -67,6 +67,9 @@ pub fn Clue.fits(self, seat: Seat) -> Bool {
   @in_note.favourite() is some(form) and @in_letters[seat].favourite() == form
 }
 
+// Every small habit can score. A striking one stands out only if the note has its odd form.
+pub fn Clue.matters(self) -> Bool { @habit.kind is :small or @in_note.rival > 0 }
+
 pub data Evidence { clues: List<Clue> }
 
 pub spec fn shows(note: Document, habit: Habit) -> Bool {

@@ -47,6 +47,11 @@ pub fn Habit.word(self, form: Form) -> Str {
   if form is :usual { @usual } else { @rival }
 }
 
+// The form as it's written in the middle of a sentence.
+pub fn Habit.spelling(self, form: Form) -> Text {
+  if self is :bare_title { with_capital_of("Mr", @word(form)) } else { @word(form) }
+}
+
 // Returns the habit that has this lower-case word as one of its forms.
 pub fn Habit.of_word(word: Str) -> Habit? {
   for habit in Habit.all {

@@ -64,14 +64,17 @@ fn space_before(token: Token) -> Str {
 
 // Context is cut between tokens, since part of a word could look like another form.
 fn text_before(tokens: [Token], at: Size, room: Int) -> Text {
-  var text = ""
+  var text = "", whole_words = ""
   for earlier in reverse 0..at {
     longer = "{tokens[earlier].text}{space_before(tokens[earlier + 1])}{text}"
     if tokens[earlier + 1].gap is :new_line or longer.char_count() > room { break }
     text = longer
+
+    // A line shouldn't begin with the comma of a word that didn't fit.
+    if earlier == 0 or tokens[earlier].gap is not :joined { whole_words = text }
   }
 
-  text
+  whole_words
 }
 
 fn text_after(tokens: [Token], at: Size, room: Int) -> Text {

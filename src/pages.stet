@@ -42,7 +42,7 @@ pub fn briefing(case: Case, width: Size) -> List<Line> {
   )
   lines += topic(
     "Small habits,",
-    "such as \"whilst\" for \"while\" or \":\" for \";\", stay with a writer. Each gives 1 point to every writer whose letters favour the form that the note favours. A tie favours neither.",
+    "such as \"whilst\" for \"while\" or \":\" for \";\", stay with a writer. Each gives 1 point to every writer whose letters favour the same form as the note, by using it more often than its rival. A tie favours neither.",
     width,
   )
   lines += topic(

@@ -3,7 +3,7 @@ import extra/tui
 import ./casefile { note_count }
 import ./habits { Habit, Style }
 import ./hearing { Hearing, full_credit }
-import ./layout { Line, bold, dim, run }
+import ./layout { Line, bold, dim, paragraph, run }
 import ./pages { writer_style }
 import ./tally { outcome_style }
 
@@ -45,20 +45,12 @@ pub fn page(hearing: Hearing, width: Size) -> List<Line> {
 
   lines += [[], [run("Their habits, all along", bold)]]
   for seat, writer in writers {
-    lines += tui.wrap(
-      [
-        run("{writer.surname}  ", writer_style(seat)),
-        run(small_habits(writer.style)),
-        run("  striking: ", dim),
-        run(
-          writer.style.quirks
-            .filter(habit => habit.kind is :striking)
-            .map(habit => habit.rival)
-            .join(" ")
-        ),
-      ],
-      width,
-    )
+    striking = writer.style.quirks.filter(habit => habit.kind is :striking)
+    lines.push([
+      run(writer.name(), writer_style(seat)),
+      run(", known for {striking.map(habit => "\"{habit.rival}\"").join(" and ")}"),
+    ])
+    lines += paragraph(small_habits(writer.style), width, dim)
   }
 
   lines
@@ -67,6 +59,6 @@ pub fn page(hearing: Hearing, width: Size) -> List<Line> {
 fn small_habits(style: Style) -> Text {
   Habit.all
     .filter(habit => habit.kind is :small)
-    .map(habit => habit.word(style.preference(habit)))
+    .map(habit => habit.spelling(style.preference(habit)))
     .join(" ")
 }

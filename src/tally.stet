@@ -26,7 +26,7 @@ pub fn page(note: Note, verdict: Verdict, cast: Cast, spotted: [Habit], width: S
   for kind in Kind.all {
     lines.push(count_table.heading(kind.heading, cast))
     for clue in note.evidence.clues {
-      if clue.habit.kind == kind {
+      if clue.habit.kind == kind and clue.matters() {
         lines.push(count_table.marked_row(clue, is_missed: not spotted.has(clue.habit)))
       }
     }
@@ -69,7 +69,7 @@ fn standing(evidence: Evidence, cast: Cast) -> Text {
 fn forms(evidence: Evidence, winner: Seat, loser: Seat) -> Text {
   evidence.clues
     .filter(clue => clue.habit.kind is :small and clue.fits(winner) and not clue.fits(loser))
-    .map(clue => "\"{clue.habit.word(count_table.leading_form(clue))}\"")
+    .map(clue => "\"{clue.habit.spelling(count_table.leading_form(clue))}\"")
     .join(", ")
 }
 

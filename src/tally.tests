@@ -29,7 +29,7 @@ fn tally_of(text: Str, verdict: Verdict) -> List<Text> {
 }
 
 test "a tally gives the author, the lead and every count" {
-  expect tally_of("Whilst upon & until", :name(2)) == [
+  expect tally_of("Whilst upon & until night", :name(2)) == [
     `Wrongly accused, +0. Jo Bell wrote it, imitating Jo Cobb; you named Cobb. Bell leads Ash by 2 (the margin is 2), winning "whilst", "until".`,
     "Small habits           Note  Ash      Bell     Cobb     Dunn",
     "whilst vs while        1–0   0–1      2–1 ✓    0–1      0–0",

@@ -127,7 +127,7 @@ fn find_prompt(edit app: App) {
 fn verdict_prompt(edit app: App) {
   var choices: Line = [run("  Name", bold)]
   for seat, writer in app.hearing.case.cast.writers {
-    choices.push(run(" {seat_keys[seat]} {writer.surname}", writer_style(seat)))
+    choices.push(run("  {seat_keys[seat]} {writer.surname}", writer_style(seat)))
   }
 
   draw(choices + [run("  t too thin", bold), run("  Esc back", dim)])

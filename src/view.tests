@@ -90,12 +90,9 @@ test "a line-up has one line for each use that it counts" {
   habit = each(Habit.all)
   var player = Player(2, (80, 100))
   screen = player.press("/{habit.rival}\r")
-  is_usual_first = screen.contains("  {habit.usual} vs ")
-  label = if is_usual_first {
-    "{habit.usual} vs {habit.rival}"
-  } else {
-    "{habit.rival} vs {habit.usual}"
-  }
+  (usual, rival) = (habit.spelling(:usual), habit.spelling(:rival))
+  is_usual_first = screen.contains("  {usual} vs ")
+  label = if is_usual_first { "{usual} vs {rival}" } else { "{rival} vs {usual}" }
 
   var sources: List<Text> = ["Note"]
   sources += player.app.hearing.case.cast.writers.map(writer => writer.surname)
@@ -152,7 +149,7 @@ test "the answer isn't on any page before the verdict" {
 
 test "the tally stars the clues that weren't lined up before the verdict" {
   var player = Player(1, (80, 60))
-  clues = player.app.hearing.note().evidence.clues
+  clues = player.app.hearing.note().evidence.clues.filter(clue => clue.matters())
   screen = player.press("/{clues[0].habit.usual}\rvt/{clues[1].habit.usual}\rw")
   expect screen.lines().count(line => line.contains(" vs ") and line.contains(" * "))
     == clues.size - 1
