@@ -36,3 +36,17 @@ test "it says so if there's no terminal" {
   Terminal.attached = false
   expect main() == 1 and Log.lines.any(line => line.contains("can't use the terminal"))
 }
+
+test "--case chooses the case, and y confirms abandoning it" {
+  run_as_written()
+  Env.arguments = ["--case", "12"]
+  Stdin.after(1s, "vt")
+  Stdin.after(2s, "q")
+  Stdin.after(3s, "y")
+  expect main() == 0 and Stdout.out.contains("case 12") and Stdout.out.contains("Abandon")
+}
+
+test "a case number has to be a whole number from 1 up" {
+  Env.arguments = ["--case", each("0", "-3", "x", "9223372036854775808")]
+  expect main() == 2
+}

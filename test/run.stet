@@ -1,6 +1,6 @@
 // Types into the built program, PROGRAM, on a terminal of its own, and checks what it draws.
 //
-// Keep this to starting, a key or two and quitting. Test whole screens with a ui.Session.
+// It plays a whole case to its summary. What it looks for is the same in every case.
 import exec
 import net
 import settings
@@ -25,13 +25,22 @@ fn main() {
     input_permit: exec.any_input(),
   }
 
-  // To pass arguments, write "{program} ARG" in place of `program`.
   :started(child) = exec.start(program, options) else panic("it didn't start")
   terminal = Exec.stream(child, :input) else panic("it has no terminal")
   var screen = tui.Pane.new(80, 24, 0)
   wait_for(terminal, edit screen, "Who wrote this note?")
   terminal.add("1".bytes)
   wait_for(terminal, edit screen, "Letter 1 of 3")
+  terminal.add("/whilst\r".bytes)
+  wait_for(terminal, edit screen, "A small habit")
+  for note in 1..=8 {
+    wait_for(terminal, edit screen, "({note} of 8)")
+    terminal.add("vt".bytes)
+    wait_for(terminal, edit screen, "wrote it")
+    terminal.add("n".bytes)
+  }
+
+  wait_for(terminal, edit screen, "Case closed")
   terminal.add("q".bytes)
 
   // Read to the end, since it can't end while the terminal's buffer is full.
