@@ -11,3 +11,14 @@
 4. A writer's habits, and the letters on file, never change during a case.
 5. An imitator copies the striking habits of a style, and keeps their own small ones.
 6. I give one verdict on each note, and nothing tells me the answer before I do.
+
+## Other rules
+- A writer slips into the other form of a small habit about one time in ten, and never slips in a striking one.
+- Each writer has two striking habits of their own, and shows each at least twice in their letters.
+- Any two writers differ in six of the twelve small habits. Two small habits are shared by all four.
+- Every note shows a striking habit of the writer that it's meant to look like, and its author is always one of the four.
+- Every case has at least one clear note in its author's own style, two clear imitations and one thin note.
+- No sentence pattern is used twice in a case.
+- Counts ignore capitals and take whole words and marks, so "!!" isn't a use of "!", nor "Mr." of "Mr". Greetings and signatures count too.
+- The tally lists every small habit in the note, and a striking one only if the note has its odd form.
+- Nothing is saved, so `q` asks first if a case is under way.
