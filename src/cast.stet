@@ -1,5 +1,4 @@
 // A case's four writers, and the letters that they're known to have written.
-import arrays
 import random { Rng }
 import ./affairs { Affair, pick }
 import ./document { Document }
@@ -41,12 +40,14 @@ pub fn Cast.invent(affair: Affair, edit rng: Rng) -> Cast {
   given = rng.sample(first_names, writer_count)
   family = rng.sample(surnames, writer_count).sorted()
   roles = rng.sample(affair.roles, writer_count)
-  writers = arrays.map([0, 1, 2, 3], seat => Writer {
+  people = List.filled_by(writer_count, seat => Writer {
     first_name: given[seat],
     surname: family[seat],
     role: roles[seat],
     style: styles[seat],
   })
+
+  writers = [people[0], people[1], people[2], people[3]]
 
   loop {
     cast = Cast { writers, samples: write_letters(writers, affair, edit rng) }

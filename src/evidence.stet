@@ -1,6 +1,5 @@
 // What the visible text says about who wrote a note. This module is given only documents, so its
 // findings can't depend on anything that the player can't see.
-import arrays
 import ./document { Document, visible_uses }
 import ./habits { Form, Habit, Seat, writer_count }
 
@@ -31,6 +30,13 @@ pub fn count_in_letters(letters: [Document], word: Str) -> Size {
   letters.sum(letter => letter.count(word))
 }
 
+fn count_forms(habit: Habit, letters: [Document]) -> Counts {
+  Counts {
+    usual: count_in_letters(letters, habit.usual),
+    rival: count_in_letters(letters, habit.rival),
+  }
+}
+
 // One habit's counts, in a note and in each writer's letters.
 pub data Clue { habit: Habit, in_note: Counts, in_letters: [Counts; writer_count] }
 
@@ -49,10 +55,12 @@ pub fn examine(habit: Habit, note: Document, samples: Samples) -> Clue {
   Clue {
     habit,
     in_note: Counts { usual: note.count(habit.usual), rival: note.count(habit.rival) },
-    in_letters: arrays.map(samples, letters => Counts {
-      usual: count_in_letters(letters, habit.usual),
-      rival: count_in_letters(letters, habit.rival),
-    }),
+    in_letters: [
+      count_forms(habit, samples[0]),
+      count_forms(habit, samples[1]),
+      count_forms(habit, samples[2]),
+      count_forms(habit, samples[3]),
+    ],
   }
 }
 

@@ -1,6 +1,7 @@
 // Each writer has one letter.
 fn weigh_text(note: Str, letters: [Str; writer_count]) -> Evidence {
-  weigh(Document.parse(note), arrays.map(letters, letter => [Document.parse(letter)]))
+  known = letters.map(letter => Document.parse(letter))
+  weigh(Document.parse(note), [[known[0]], [known[1]], [known[2]], [known[3]]])
 }
 
 fn all_points(evidence: Evidence) -> [Int; writer_count] {

@@ -1,8 +1,11 @@
-import arrays
 import ./cast { Writer }
 import ./document { Document }
 import ./evidence { weigh }
 import ./habits
+
+fn writer(surname: Str) -> Writer {
+  Writer { first_name: "Jo", surname, role: "", style: habits.Style { quirks: [] } }
+}
 
 // The tally of a note that Bell wrote in imitation of Cobb.
 fn tally_of(text: Str, verdict: Verdict) -> List<Text> {
@@ -12,14 +15,10 @@ fn tally_of(text: Str, verdict: Verdict) -> List<Text> {
     "while on till & &",
     "",
   ]
+  known = letters.map(letter => Document.parse(letter))
   cast = Cast {
-    writers: arrays.map(["Ash", "Bell", "Cobb", "Dunn"], surname => Writer {
-      first_name: "Jo",
-      surname,
-      role: "",
-      style: habits.Style { quirks: [] },
-    }),
-    samples: arrays.map(letters, letter => [Document.parse(letter)]),
+    writers: [writer("Ash"), writer("Bell"), writer("Cobb"), writer("Dunn")],
+    samples: [[known[0]], [known[1]], [known[2]], [known[3]]],
   }
 
   document = Document.parse(text)
