@@ -171,6 +171,7 @@ test "q asks first if there's work to lose" {
 }
 
 test "no keys change the case, or put the cursor off the note" (choices: List<u8>) {
+  set_time_limit(120s)
   var player = Player(5)
   case = player.app.hearing.case
   _ = player.press("")
