@@ -1,8 +1,7 @@
 # Notes
 
 ## Open questions about the spec
-- The spec names a margin but not what it measures. Here it's a lead of 2 points, where only small habits score, since any striking habit may have been copied.
-- It doesn't say what the other verdicts earn. Here a lucky guess on thin evidence, or declining on enough evidence, earns 3 out of 10, and naming an innocent writer earns nothing.
+None.
 
 ## Rules that must always hold
 1. Every count that I'm shown matches the note and the letters that I can read, and the tally leaves out no clue that scores.
@@ -11,6 +10,8 @@
 4. A writer's habits, and the letters on file, never change during a case.
 5. An imitator copies the striking habits of a style, and keeps their own small ones.
 6. I give one verdict on each note, and nothing tells me the answer before I do.
+7. The margin is a lead of 2 points, on small habits only.
+8. A lucky guess or needless caution earns 3 out of 10, and naming an innocent writer earns nothing.
 
 ## Other rules
 - A writer slips into the other form of a small habit about one time in ten, and never slips in a striking one.

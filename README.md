@@ -29,7 +29,7 @@ Each small habit gives a point to every writer whose letters favour the same for
 
 ## What's proved
 - A note's clues count exactly the words and marks of that note and the known letters, and each habit that the note uses is counted once.
-- Declining earns full credit exactly when no writer leads by the margin. Naming a writer earns it exactly when they wrote the note and lead by the margin. Accusing anyone but the author earns nothing.
+- Declining earns the full 10 exactly when no writer leads by 2 points on small habits. Naming a writer earns it exactly when they wrote the note and lead by that margin. Otherwise, declining or naming the author earns 3, and accusing anyone else earns nothing.
 - The writers, their habits, their letters and the notes don't change while a case is heard, and a verdict is final.
 - An imitator's style has the model's striking habits and the imitator's own small ones.
 

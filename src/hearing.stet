@@ -21,11 +21,17 @@ spec fn is_below_margin(note: Note) -> Bool {
 
 pub fn judge(note: Note, verdict: Verdict) -> Outcome {
   // Declining earns full credit exactly when the evidence is below the margin.
-  claim if verdict is :too_thin { (result.credit == full_credit) == is_below_margin(note) }
+  claim if verdict is :too_thin { (result.credit == 10) == is_below_margin(note) }
 
   // Naming a writer earns it exactly when they wrote the note, and the evidence says so.
   claim if verdict is :name(seat) {
-    (result.credit == full_credit) == (seat == note.author and stands_out(note.evidence, seat))
+    (result.credit == 10) == (seat == note.author and stands_out(note.evidence, seat))
+  }
+
+  // Needless caution and a lucky guess each earn 3.
+  claim if verdict is :too_thin and not is_below_margin(note) { result.credit == 3 }
+  claim if verdict == :name(note.author) and not stands_out(note.evidence, note.author) {
+    result.credit == 3
   }
 
   // It never pays to accuse an innocent writer.
