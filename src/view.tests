@@ -164,6 +164,21 @@ test "a case ends with a summary, and then another begins" {
   expect player.press("n").contains("(1 of 8)") and player.app.hearing.credit() == 0
 }
 
+test "case 12 has the row that README.md quotes" {
+  var player = Player(12, (80, 100))
+  screen = player.press("/till\r")
+  expect cells(screen, "A small habit") == ["Note", "Ashdown", "Ellery", "Okafor", "Quill"]
+  expect cells(screen, "till vs until") == ["1–0", "4–0", "0–2", "1–3", "0–4"]
+}
+
+test "declining every note of case 12 is right for notes 1, 2 and 4" {
+  var player = Player(12)
+  screen = prose(player.press("vtn".repeat(8)))
+  expect screen.contains("Case closed: 45 of 80.")
+  expect [1, 2, 4].all(note => screen.contains("Note {note} Rightly declined"))
+  expect screen.count("Rightly declined") == 3
+}
+
 test "q asks first if there's work to lose" {
   var player = Player(5)
   expect player.press(each("vt", "vtn") + "q").contains("Abandon this case?")
