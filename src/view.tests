@@ -39,6 +39,26 @@ test "a number shows every word of that writer's letters" {
   }
 }
 
+// The text of one letter, on a screen that shows all three.
+fn letter_on(screen: Str, number: Int) -> Text {
+  (_, some(rest)) = prose(screen).cut_text("Letter {number} of 3") else panic("no letter {number}")
+  rest.cut_text("Letter ").0
+}
+
+test "in case 2, Corvin's \"since\" gives a reason not to touch the cup" {
+  var player = Player(2, (80, 60))
+  letter = letter_on(player.press("2"), 3)
+  expect not letter.contains("since of")
+  expect letter.contains("Nobody may touch the silver cup till the regatta, since ")
+}
+
+test "in case 1, Larkspur's \"maybe since\" gives a reason to show the trowel by night" {
+  var player = Player(1, (80, 60))
+  letter = letter_on(player.press("4"), 2)
+  expect not letter.contains("since of")
+  expect letter.contains("They will show the golden trowel by night — maybe since ")
+}
+
 test "j scrolls to the last letter, and another page starts at the top" {
   var player = Player(1)
   expect not player.press("1").contains("Letter 3 of 3")
@@ -103,6 +123,13 @@ test "a line-up has one line for each use that it counts" {
       .sum()
     expect screen.lines().count(line => line.starts_with("  {source} ")) == counted
   }
+}
+
+test "in case 5, no line of the line-up has \"since of\"" {
+  var player = Player(5, (80, 100))
+  screen = player.press("/since\r")
+  expect screen.contains("Ashdown 2") and screen.contains("Marlow 3")
+  expect not screen.contains("since of")
 }
 
 test "any word can be looked up, with or without capitals" {
