@@ -12,6 +12,8 @@ None.
 6. I give one verdict on each note, and nothing tells me the answer before I do.
 7. The margin is a lead of 2 points, on small habits only.
 8. A lucky guess or needless caution earns 3 out of 10, and naming an innocent writer earns nothing.
+9. A writer's habits never turn a sentence into broken English, even when they slip. Old-fashioned English ("upon Thursday", "whilst dealing") and the striking habits ("beleive", "thru") are welcome.
+10. A case number keeps its writers, their habits, its counts of each habit, its notes' authors and its right verdicts.
 
 ## Other rules
 - A writer slips into the other form of a small habit about one time in ten, and never slips in a striking one.

@@ -38,6 +38,8 @@ Evidence that meets the margin never points at an innocent writer. That's checke
 ## What's only tested
 - Splitting text into words and marks, and all that's drawn, including the total credit. One test plays 25 cases from the screen alone, recounts every habit's figures by its own method, and has to score 80 of 80.
 - That letters and notes are written in their author's style, and that composing a case comes to an end.
+- That sentences are sound in both forms of each habit. The words next to each use are checked against lists of settings that suit both, which is less than a full grammar.
+- That a case number keeps its writers, habits, counts, authors and verdicts, for cases 1 to 200.
 - That no page gives the answer away before the verdict, and what the keys do.
 
 ## The code

@@ -1,6 +1,9 @@
 // The sentences that letters and notes are composed from. An affair fills in each <blank>, and a
 // writer's style then chooses the form of each habit. So use a habit's word only where its rival
-// would do as well: "on the roof", but not "carry on".
+// would do as well: "on the roof", but not "carry on". english.tests lists the settings that do.
+//
+// A case number has to keep its puzzle. So reword a pattern in place, with the same habits' words
+// in the same order, and the same <man>, whose "Mr." is one of them.
 
 pub const letter_openings: [Str] = [
   "Your parcel came today, although the string had given up on the way.",
@@ -29,7 +32,7 @@ pub const letter_news: [Str] = [
   "The rain came through the roof of the <place> while we were admiring it today.",
   "I wore my grey coat on <day>; it does not show the soup.",
   "<man> is perhaps the dullest man among us — and he practises.",
-  "Nobody may touch the <prize> until the <event>, because of last year.",
+  "Nobody may touch the <prize> until the <event>, because we all remember last year.",
   "<lady> has cooled toward me, perhaps over the business of the <thing>.",
   "Although it is only <day>, I have been through all the biscuits today!",
   "A grey stranger asked me to show him the <place> while I was counting stitches.",
@@ -54,7 +57,7 @@ pub const letter_news: [Str] = [
   "<man> proposed to <lady> today while she was looking for the <animal>.",
   "We are creeping toward the <event>, although nobody can find the bunting!",
   "The new curtains are grey — or perhaps they are very tired.",
-  "I do not believe in ghosts; I sleep with the poker only because it is cool.",
+  "I do not believe in ghosts; I merely sleep with the poker, because it keeps the bed cool.",
   "A goose stood on the step and would not let me through until noon.",
   "While I was out, somebody left a kipper among my papers!",
   "<man> means to show his marrow today, although it is mostly string.",
@@ -64,7 +67,7 @@ pub const letter_news: [Str] = [
   "I waited at the <place> until dusk, and would you believe <man> never came?",
   "Today I walked through the fog toward a friend, who proved to be the pump.",
   "Although I am very discreet, I may say that <lady> cheats while dealing.",
-  "They will show the <prize> by night — perhaps because of the dent.",
+  "They will show the <prize> by night — perhaps because the dent looks better in the dark.",
   "I am not among the judges this year; their manner toward me is most odd!",
 ]
 
