@@ -19,6 +19,19 @@ spec fn is_below_margin(note: Note) -> Bool {
   every seat: Seat { not stands_out(note.evidence, seat) }
 }
 
+// This doesn't ask who really wrote the note.
+spec fn follows_the_evidence(note: Note, verdict: Verdict) -> Bool {
+  match verdict {
+    :name(seat) => stands_out(note.evidence, seat)
+    :too_thin => is_below_margin(note)
+  }
+}
+
+spec fn stated_credit(note: Note, verdict: Verdict) -> Int {
+  if verdict is :name(seat) and seat != note.author { return 0 }
+  if follows_the_evidence(note, verdict) { 10 } else { 3 }
+}
+
 pub fn judge(note: Note, verdict: Verdict) -> Outcome {
   // Declining earns full credit exactly when the evidence is below the margin.
   claim if verdict is :too_thin { (result.credit == 10) == is_below_margin(note) }
@@ -93,7 +106,23 @@ pub fn Hearing.call_next_note(edit self) {
 }
 
 pub fn Hearing.outcomes(self) -> List<Outcome> {
+  claim result.size == @verdicts.size
+  claim every at, outcome in result {
+    outcome.credit == stated_credit(@case.notes[at], @verdicts[at])
+  }
+
   List.filled_by(@verdicts.size, at => judge(@case.notes[at], @verdicts[at]))
 }
 
-pub fn Hearing.credit(self) -> Int { @outcomes().sum(outcome => outcome.credit) }
+pub fn Hearing.credit(self) -> Int {
+  // Each verdict counts once, and is judged against its own note.
+  claim result
+    == range_list(0, @verdicts.size).sum(at => stated_credit(@case.notes[at], @verdicts[at]))
+
+  // The total is perfect exactly when every verdict went by the visible evidence.
+  claim 0 <= result <= 10 * @verdicts.size
+  claim (result == 10 * @verdicts.size)
+    == every at, verdict in @verdicts { follows_the_evidence(@case.notes[at], verdict) }
+
+  @outcomes().sum(outcome => outcome.credit)
+}

@@ -206,6 +206,14 @@ test "declining every note of case 12 is right for notes 1, 2 and 4" {
   expect screen.count("Rightly declined") == 3
 }
 
+test "the title bar adds up the credit as it's earned" {
+  var player = Player(12)
+  expect prose(player.press("")).contains("case 12 Credit 0 ")
+  for (keys, credit) in [("vt", 10), ("nvt", 20), ("nvt", 23), ("nvt", 33), ("n", 33)] {
+    expect prose(player.press(keys)).contains("case 12 Credit {credit} ")
+  }
+}
+
 test "q asks first if there's work to lose" {
   var player = Player(5)
   expect player.press(each("vt", "vtn") + "q").contains("Abandon this case?")
