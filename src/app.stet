@@ -11,16 +11,29 @@ pub type Page = briefing | letters(Seat) | line_up(word: Text) | worksheet | sum
 // A question on the bottom line, which takes the keys until it's answered.
 pub type Prompt = find | verdict | quit
 
-pub data App {
-  hearing: Hearing,
-  page: Page = :briefing,
-  cursor: Size = 0,           // the position of a token in the note
-  spotted: List<Habit> = [],  // the note's habits that the player lined up before the verdict
-  prompt: Prompt? = none,
-  typed: Text = "",
+// `cursor` is the position of a token in the note, and `spotted` has the note's habits that the
+// player lined up before the verdict.
+pub type App {
+  pub readonly hearing: Hearing,
+  pub readonly page: Page = :briefing,
+  pub readonly cursor: Size = 0,
+  pub readonly spotted: List<Habit> = [],
+  pub prompt: Prompt? = none,
+  pub typed: Text = "",
 }
+  // The summary gives the writers' real habits away, so it waits for the last verdict.
+  claim if @page is :summary { @hearing.is_over() }
+
+  // view.show carries this rule on to the keys, which could replace the whole App.
+  claim every method { @hearing.continues(old @hearing) }
 
 pub fn App.new(number: CaseNumber) -> App { App { hearing: Hearing(Case(number)) } }
+
+pub fn App.turn_to(edit self, take page: Page) {
+  proved require page is not :summary or @hearing.is_over()
+
+  @page = page
+}
 
 // The cursor skips the marks that everyone uses alike.
 fn is_stop(token: Token) -> Bool { token.word != "." and token.word != "," }

@@ -83,6 +83,13 @@ pub type Hearing {
     @verdicts.size >= (old @verdicts).size and @verdicts[..(old @verdicts).size] == old @verdicts
   }
 
+// It's the same case, and every verdict that had been given still stands.
+pub spec fn Hearing.continues(self, earlier: Hearing) -> Bool {
+  identical(@case, earlier.case)
+    and @verdicts.size >= earlier.verdicts.size
+    and @verdicts[..earlier.verdicts.size] == earlier.verdicts
+}
+
 pub fn Hearing.new(take case: Case) -> Hearing { Hearing { case } }
 
 pub fn Hearing.note(self) -> read Note { @case.notes[@at] }

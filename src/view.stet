@@ -23,6 +23,10 @@ const seat_keys = ['1', '2', '3', '4']
 
 // This runs again after every key, so change the state only inside a handler.
 pub fn show(edit app: App) {
+  // No key changes the case or a verdict, until the last verdict is in and the case is summed up.
+  claim app.hearing.continues(old app.hearing)
+    or ((old app).hearing.is_over() and (old app).page is :summary)
+
   ui.with_size((columns, rows) => {
     if columns < min_columns or rows < min_rows {
       ui.text("Please enlarge the terminal to {min_columns} by {min_rows}, or press q to quit.")
@@ -154,7 +158,7 @@ fn next_step(edit app: App) -> (Str, Str) {
     if ui.is_pressed(:char('n')) { app.call_next_note() }
     ("n", "next note")
   } else if app.page is not :summary {
-    if ui.is_pressed(:char('n')) { app.page = :summary }
+    if ui.is_pressed(:char('n')) { app.turn_to(:summary) }
     ("n", "sum up")
   } else {
     if ui.is_pressed(:char('n')) { app = App(casefile.random_number()) }
@@ -181,12 +185,12 @@ fn commands(edit app: App, width: Size) {
   key_hints(hints)
 
   for seat, key in seat_keys {
-    if ui.is_pressed(:char(key)) { app.page = :letters(seat) }
+    if ui.is_pressed(:char(key)) { app.turn_to(:letters(seat)) }
   }
 
   if ui.is_pressed(:char('/')) { app.start_finding() }
-  if ui.is_pressed(:char('w')) { app.page = :worksheet }
-  if ui.is_pressed(:char('?')) { app.page = :briefing }
+  if ui.is_pressed(:char('w')) { app.turn_to(:worksheet) }
+  if ui.is_pressed(:char('?')) { app.turn_to(:briefing) }
   if ui.is_pressed(:char('q')) {
     if app.has_work_to_lose() { app.prompt = :quit } else { ui.quit() }
   }
