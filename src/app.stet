@@ -39,17 +39,17 @@ pub fn App.turn_to(edit self, take page: Page) {
 fn is_stop(token: Token) -> Bool { token.word != "." and token.word != "," }
 
 pub fn App.cursor_left(edit self) {
-  @cursor = @hearing.note().text.tokens[..@cursor].find_last_where(is_stop) else return
+  @cursor = @hearing.note_text().tokens[..@cursor].find_last_where(is_stop) else return
 }
 
 pub fn App.cursor_right(edit self) {
-  skipped = @hearing.note().text.tokens[@cursor + 1..].find_where(is_stop) else return
+  skipped = @hearing.note_text().tokens[@cursor + 1..].find_where(is_stop) else return
   @cursor += skipped + 1
 }
 
 // Moves to the nearest word that's `rows` lower, when the note is set to this width.
 pub fn App.cursor_down(edit self, rows: Int, width: Size) {
-  note = @hearing.note().text
+  note = @hearing.note_text()
   spots = layout.place(note, width)
   here = spots[@cursor]
   var candidates = List<Size>()
@@ -64,10 +64,10 @@ fn App.line_up(edit self, word: Str) {
   @page = :line_up(word)
   if @hearing.verdict() is not none { return }
   habit = Habit.of_word(word) else return
-  if @hearing.note().evidence.clues.any(clue => clue.habit == habit) { @spotted.push_unique(habit) }
+  if @hearing.evidence().clues.any(clue => clue.habit == habit) { @spotted.push_unique(habit) }
 }
 
-pub fn App.line_up_at_cursor(edit self) { @line_up(@hearing.note().text.tokens[@cursor].word) }
+pub fn App.line_up_at_cursor(edit self) { @line_up(@hearing.note_text().tokens[@cursor].word) }
 
 pub fn App.start_finding(edit self) { (@prompt, @typed) = (:find, "") }
 
@@ -85,7 +85,7 @@ pub fn App.line_up_typed(edit self) {
 // The habits to colour in the text. A verdict reveals those that the player missed.
 pub fn App.marked(self) -> List<Habit> {
   if @hearing.verdict() is none { return @spotted }
-  @hearing.note().evidence.clues.filter(clue => clue.matters()).map(clue => clue.habit)
+  @hearing.evidence().clues.filter(clue => clue.matters()).map(clue => clue.habit)
 }
 
 pub fn App.give(edit self, verdict: Verdict) {

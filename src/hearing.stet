@@ -1,6 +1,9 @@
 // The player's progress through a case: one verdict on each note in turn, and the credit for it.
-import ./casefile { Case, Note, note_count }
-import ./evidence { stands_out }
+import ./affairs { Affair }
+import ./casefile { Case, CaseNumber, Note, note_count }
+import ./cast { Cast }
+import ./document { Document }
+import ./evidence { Evidence, stands_out }
 import ./habits { Seat }
 
 pub const full_credit = 10
@@ -67,9 +70,10 @@ pub proof fn following_the_evidence_pays(case: Case, at: Size) {
   }
 }
 
-// `at` is the position in the queue of the note that's before the court.
+// `at` is the position in the queue of the note that's before the court. `case` is private because
+// it knows who wrote every note, so list any new way to read it in `authors_are_hidden`.
 pub type Hearing {
-  pub readonly case: Case,
+  case: Case,
   pub readonly at: Size = 0,
   pub readonly verdicts: List<Verdict> = [],
 }
@@ -92,7 +96,18 @@ pub spec fn Hearing.continues(self, earlier: Hearing) -> Bool {
 
 pub fn Hearing.new(take case: Case) -> Hearing { Hearing { case } }
 
-pub fn Hearing.note(self) -> read Note { @case.notes[@at] }
+pub fn Hearing.case_number(self) -> CaseNumber { @case.number }
+
+pub fn Hearing.affair(self) -> read Affair { @case.affair }
+
+pub fn Hearing.cast(self) -> read Cast { @case.cast }
+
+pub fn Hearing.note_text(self) -> read Document { @case.notes[@at].text }
+
+pub fn Hearing.evidence(self) -> read Evidence { @case.notes[@at].evidence }
+
+// The notes that have had their verdicts, which are the only ones whose authors may be known.
+pub fn Hearing.judged_notes(self) -> [Note] { @case.notes[..@verdicts.size] }
 
 // The verdict on the current note, once it's been given.
 pub fn Hearing.verdict(self) -> Verdict? { @verdicts.get(@at) }
@@ -132,4 +147,33 @@ pub fn Hearing.credit(self) -> Int {
     == every at, verdict in @verdicts { follows_the_evidence(@case.notes[at], verdict) }
 
   @outcomes().sum(outcome => outcome.credit)
+}
+
+// The two hearings are alike, except in who wrote the notes that await a verdict, and as whom.
+spec fn differ_only_in_authors(a: Hearing, b: Hearing) -> Bool {
+  identical(a.case.number, b.case.number)
+    and identical(a.case.affair, b.case.affair)
+    and identical(a.case.cast, b.case.cast)
+    and a.at == b.at
+    and a.verdicts == b.verdicts
+    and every at, note in a.case.notes {
+      other = b.case.notes[at]
+      if at < a.verdicts.size {
+        identical(note, other)
+      } else {
+        identical(note.text, other.text) and identical(note.evidence, other.evidence)
+      }
+    }
+}
+
+// Nothing that another module can read depends on a note's author or model before its verdict.
+pub proof fn authors_are_hidden(a: Hearing, b: Hearing) {
+  require differ_only_in_authors(a, b)
+  claim a.case_number() == b.case_number()
+    and identical(a.affair(), b.affair())
+    and identical(a.cast(), b.cast())
+  claim identical(a.note_text(), b.note_text()) and identical(a.evidence(), b.evidence())
+  claim identical(a.judged_notes(), b.judged_notes())
+  claim a.verdict() == b.verdict() and a.is_over() == b.is_over()
+  claim a.outcomes() == b.outcomes() and a.credit() == b.credit()
 }

@@ -1,9 +1,10 @@
-import ./casefile { CaseNumber }
+// Other modules' tests may look at what their code can't.
+pub fn whole_case(hearing: Hearing) -> read Case { hearing.case }
 
 fn play(number: CaseNumber, decide: fn(Note) -> Verdict) -> Hearing {
   var hearing = Hearing(Case(number))
   loop {
-    hearing.give(decide(hearing.note()))
+    hearing.give(decide(hearing.case.notes[hearing.at]))
     if hearing.is_over() { return hearing }
     hearing.call_next_note()
   }

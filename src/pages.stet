@@ -1,6 +1,8 @@
 // The pages that the player reads: the briefing, and each writer's letters.
 import extra/tui { Color, Run, Style }
-import ./casefile { Case, note_count }
+import ./affairs { Affair }
+import ./casefile { note_count }
+import ./cast { Cast }
 import ./document { Token }
 import ./evidence { margin }
 import ./habits { Habit, Seat, writer_count }
@@ -20,8 +22,8 @@ pub fn token_style(token: Token, marked: [Habit]) -> Style {
   }
 }
 
-fn introduction(case: Case, seat: Seat) -> Line {
-  writer = case.cast.writers[seat]
+fn introduction(cast: Cast, seat: Seat) -> Line {
+  writer = cast.writers[seat]
   [run(writer.name(), writer_style(seat)), run(", {writer.role}")]
 }
 
@@ -29,9 +31,9 @@ fn topic(title: Str, text: Str, width: Size) -> List<Line> {
   tui.wrap([run("{title} ", bold), run(text)], width)
 }
 
-pub fn briefing(case: Case, width: Size) -> List<Line> {
+pub fn briefing(affair: Affair, width: Size) -> List<Line> {
   var lines = paragraph(
-    "{case.affair.summary} You are the court's language consultant. Each of {note_count} unsigned notes was written by one of the four people whose letters are on file.",
+    "{affair.summary} You are the court's language consultant. Each of {note_count} unsigned notes was written by one of the four people whose letters are on file.",
     width,
   )
   lines.push([])
@@ -58,10 +60,10 @@ pub fn briefing(case: Case, width: Size) -> List<Line> {
   lines
 }
 
-pub fn letters(case: Case, seat: Seat, marked: [Habit], width: Size) -> List<Line> {
-  var lines: List<Line> = [introduction(case, seat)]
-  for at, letter in case.cast.samples[seat] {
-    title = "── Letter {at + 1} of {case.cast.samples[seat].size} "
+pub fn letters(cast: Cast, seat: Seat, marked: [Habit], width: Size) -> List<Line> {
+  var lines: List<Line> = [introduction(cast, seat)]
+  for at, letter in cast.samples[seat] {
+    title = "── Letter {at + 1} of {cast.samples[seat].size} "
     lines.push([run(title + "─".repeat(width - title.char_count()), dim)])
     lines += layout.set(letter, width, word => token_style(letter.tokens[word], marked))
   }

@@ -18,7 +18,7 @@ table remark(percent: Int) -> Str {
 
 pub fn page(hearing: Hearing, width: Size) -> List<Line> {
   credit = hearing.credit()
-  writers = hearing.case.cast.writers
+  writers = hearing.cast().writers
   var lines = tui.wrap(
     [
       run("Case closed: {credit} of {best_credit}. ", bold),
@@ -28,7 +28,7 @@ pub fn page(hearing: Hearing, width: Size) -> List<Line> {
   )
   lines.push([])
   for at, outcome in hearing.outcomes() {
-    note = hearing.case.notes[at]
+    note = hearing.judged_notes()[at]
     var line: Line = [
       run("Note {at + 1}  "),
       run(outcome.title.pad_end(17) + "+{outcome.credit}".pad_start(3), outcome_style(outcome)),

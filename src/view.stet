@@ -56,9 +56,8 @@ fn desk(edit app: App, width: Size) {
 fn draw(line: Line) { ui.styled_text(line, wraps: false) }
 
 fn title_bar(app: App) {
-  case = app.hearing.case
   ui.row(padding: (1, 0), () => {
-    draw([run(case.affair.title, bold), run("  case {case.number}", dim)])
+    draw([run(app.hearing.affair().title, bold), run("  case {app.hearing.case_number()}", dim)])
     ui.spacer()
     draw([run("Credit ", dim), run("{app.hearing.credit()}", bold)])
   })
@@ -66,7 +65,7 @@ fn title_bar(app: App) {
 
 fn disputed_note(app: App, width: Size) {
   ui.panel("Who wrote this note? ({app.hearing.at + 1} of {note_count})", padding: (1, 0), () => {
-    note = app.hearing.note().text
+    note = app.hearing.note_text()
     marked = app.marked()
     lines = layout.set(note, width, at => Style {
       ..token_style(note.tokens[at], marked),
@@ -79,7 +78,7 @@ fn disputed_note(app: App, width: Size) {
 
 fn tab_bar(app: App) {
   var tabs: Line = [run(" ")]
-  for seat, writer in app.hearing.case.cast.writers {
+  for seat, writer in app.hearing.cast().writers {
     style = Style { ..writer_style(seat), reverse: app.page == :letters(seat) }
     tabs.push(run(" {seat_keys[seat]} {writer.surname} ", style))
   }
@@ -92,13 +91,18 @@ fn tab_bar(app: App) {
 
 fn page_lines(app: App, width: Size) -> List<Line> {
   match app.page {
-    :briefing => pages.briefing(app.hearing.case, width)
-    :letters(seat) => pages.letters(app.hearing.case, seat, app.marked(), width)
-    :worksheet if app.hearing.verdict() is some(verdict) =>
-      tally.page(app.hearing.note(), verdict, app.hearing.case.cast, app.spotted, width)
+    :briefing => pages.briefing(app.hearing.affair(), width)
+    :letters(seat) => pages.letters(app.hearing.cast(), seat, app.marked(), width)
+    :worksheet if app.hearing.verdict() is some(verdict) => tally.page(
+      app.hearing.judged_notes()[app.hearing.at],
+      verdict,
+      app.hearing.cast(),
+      app.spotted,
+      width,
+    )
     :summary => summary.page(app.hearing, width)
     :worksheet => worksheet.page(app.hearing, app.spotted, width)
-    :line_up(word) => line_up.page(word, app.hearing.note().text, app.hearing.case.cast, width)
+    :line_up(word) => line_up.page(word, app.hearing.note_text(), app.hearing.cast(), width)
   }
 }
 
@@ -130,7 +134,7 @@ fn find_prompt(edit app: App) {
 
 fn verdict_prompt(edit app: App) {
   var choices: Line = [run("  Name", bold)]
-  for seat, writer in app.hearing.case.cast.writers {
+  for seat, writer in app.hearing.cast().writers {
     choices.push(run("  {seat_keys[seat]} {writer.surname}", writer_style(seat)))
   }
 

@@ -1,6 +1,7 @@
 // A Session runs the view with no terminal.
-import ./casefile { CaseNumber }
+import ./casefile { Case, CaseNumber }
 import ./habits { Habit }
+import ./hearing { whole_case }
 
 const up = "\x1b[A"
 const down = "\x1b[B"
@@ -26,7 +27,7 @@ fn prose(screen: Str) -> Text { screen.replace("│", " ").words().list().join("
 test "the first screen has the whole note, and states the margin" {
   var player = Player(each(1..=4))
   screen = prose(player.press(""))
-  expect screen.contains(player.app.hearing.note().text.text())
+  expect screen.contains(player.app.hearing.note_text().text())
   expect screen.contains("The margin is 2 points.") and screen.contains("accusing the innocent.")
 }
 
@@ -34,7 +35,7 @@ test "a number shows every word of that writer's letters" {
   seat = each(0..4)
   var player = Player(1, (each(72, 80, 150), 60))
   screen = prose(player.press("{seat + 1}"))
-  for letter in player.app.hearing.case.cast.samples[seat] {
+  for letter in player.app.hearing.cast().samples[seat] {
     expect screen.contains(prose(letter.text()))
   }
 }
@@ -79,7 +80,7 @@ test "a small screen asks to be enlarged" {
 test "the arrows reach every word of the note, and stop at its ends" {
   var player = Player(each(1..=4))
   _ = player.press(left + up)
-  for token in player.app.hearing.note().text.tokens.filter(token => token.text is not "." | ",") {
+  for token in player.app.hearing.note_text().tokens.filter(token => token.text is not "." | ",") {
     _ = player.press("\r")
     expect player.app.page == :line_up(token.word)
     _ = player.press(right)
@@ -93,7 +94,7 @@ test "the arrows reach every word of the note, and stop at its ends" {
 test "down and up move by a line" {
   var player = Player(1)
   _ = player.press(down)
-  spots = layout.place(player.app.hearing.note().text, 76)
+  spots = layout.place(player.app.hearing.note_text(), 76)
   expect spots[player.app.cursor] == layout.Spot { row: 1, column: 0 }
   _ = player.press(up)
   expect player.app.cursor == 0
@@ -115,7 +116,7 @@ test "a line-up has one line for each use that it counts" {
   label = if is_usual_first { "{usual} vs {rival}" } else { "{rival} vs {usual}" }
 
   var sources: List<Text> = ["Note"]
-  sources += player.app.hearing.case.cast.writers.map(writer => writer.surname)
+  sources += player.app.hearing.cast().writers.map(writer => writer.surname)
   for at, source in sources {
     counted = cells(screen, label)[at]
       .split_text("–")
@@ -147,7 +148,7 @@ test "a phrase isn't looked up, and Esc closes the prompt" {
 
 test "the worksheet collects the note's habits as they're lined up, and no others" {
   var player = Player(3)
-  clues = player.app.hearing.note().evidence.clues
+  clues = player.app.hearing.evidence().clues
   absent = Habit.all.first_where(habit => clues.all(clue => clue.habit != habit)) else panic("none")
   expect player.press("/{absent.usual}\r/the\rw").contains("Nothing yet")
   for at, clue in clues {
@@ -168,7 +169,7 @@ test "a verdict can be backed out of, but not given twice or skipped" {
 
 test "the answer isn't on any page before the verdict" {
   var player = Player(each(1..=3), (80, 60))
-  clues = player.app.hearing.note().evidence.clues
+  clues = player.app.hearing.evidence().clues
   for clue in clues { _ = player.press("/{clue.habit.usual}\r") }
   screen = prose(player.press(each("", "w", "?", "1", "v")))
   expect ["wrote it", "imitating", "✓", "Points"].all(secret => not screen.contains(secret))
@@ -176,7 +177,7 @@ test "the answer isn't on any page before the verdict" {
 
 test "the tally stars the clues that weren't lined up before the verdict" {
   var player = Player(1, (80, 60))
-  clues = player.app.hearing.note().evidence.clues.filter(clue => clue.matters())
+  clues = player.app.hearing.evidence().clues.filter(clue => clue.matters())
   screen = player.press("/{clues[0].habit.usual}\rvt/{clues[1].habit.usual}\rw")
   expect screen.lines().count(line => line.contains(" vs ") and line.contains(" * "))
     == clues.size - 1
@@ -185,7 +186,7 @@ test "the tally stars the clues that weren't lined up before the verdict" {
 test "a case ends with a summary, and then another begins" {
   var player = Player(5)
   screen = player.press("vtn".repeat(8))
-  thin = player.app.hearing.case.notes.count(note => note.evidence.finding() is none)
+  thin = Case(5).notes.count(note => note.evidence.finding() is none)
   expect screen.contains("Case closed: {10 * thin + 3 * (8 - thin)} of 80.")
   expect screen.count("Rightly declined") == thin and screen.count("Too cautious") == 8 - thin
   expect player.press("n").contains("(1 of 8)") and player.app.hearing.credit() == 0
@@ -223,7 +224,6 @@ test "q asks first if there's work to lose" {
 test "no keys change the case, or put the cursor off the note" (choices: List<u8>) {
   set_time_limit(120s)
   var player = Player(5)
-  case = player.app.hearing.case
   _ = player.press("")
   for choice in choices {
     // From here, n would begin another case.
@@ -231,8 +231,8 @@ test "no keys change the case, or put the cursor off the note" (choices: List<u8
     events = player.session.active_events()
     player.session.send_event(events[choice % events.size])
     _ = player.press("")
-    expect player.app.cursor < player.app.hearing.note().text.tokens.size
+    expect player.app.cursor < player.app.hearing.note_text().tokens.size
   }
 
-  expect player.app.hearing.case == case
+  expect whole_case(player.app.hearing) == Case(5)
 }

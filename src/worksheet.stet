@@ -15,10 +15,10 @@ pub fn page(hearing: Hearing, spotted: [Habit], width: Size) -> List<Line> {
 
   var lines = List<Line>()
   for kind in Kind.all {
-    clues = hearing.note().evidence.clues
-      .filter(clue => clue.habit.kind == kind and spotted.has(clue.habit))
+    clues =
+      hearing.evidence().clues.filter(clue => clue.habit.kind == kind and spotted.has(clue.habit))
     if clues.is_empty() { continue }
-    lines.push(count_table.heading(kind.heading, hearing.case.cast))
+    lines.push(count_table.heading(kind.heading, hearing.cast()))
     lines += clues.map(clue => count_table.clue_row(clue))
     lines.push([])
   }
