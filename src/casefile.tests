@@ -1,5 +1,18 @@
 import ./habits { Habit }
 
+// The same letters and notes with other secrets behind them. The writers pass their habits along,
+// and from position `first` on, every note is by `author`, imitating `model`.
+pub fn with_other_secrets(case: Case, first: Size, author: Seat, model: Seat?) -> Case {
+  var cast = case.cast, notes = case.notes
+  for seat, writer in case.cast.writers {
+    cast.writers[(seat + 1) % writer_count].style = writer.style
+  }
+
+  for edit note in notes[first..] { (note.author, note.model) = (author, model) }
+
+  Case { ..case, cast, notes }
+}
+
 test "a number always gives the same case, and the next gives another" {
   expect Case(7) == Case(7) and Case(7).notes != Case(8).notes
   expect Case(Int.max_value()).notes.size == 8
