@@ -5,7 +5,7 @@ import ./affairs { Affair, affairs }
 import ./cast { Cast }
 import ./document { Document }
 import ./evidence { Evidence, describes, stands_out, weigh }
-import ./habits { Seat, writer_count }
+import ./habits { Habit, Seat, Style, writer_count }
 import ./patterns { note_demands, note_details, note_openings }
 
 pub type CaseNumber = Int where it >= 1
@@ -22,6 +22,13 @@ pub data Note { text: Document, evidence: Evidence, author: Seat, model: Seat? }
 pub spec fn is_fair(note: Note, cast: Cast) -> Bool {
   describes(note.evidence, note.text, cast.samples) and every seat: Seat {
     if stands_out(note.evidence, seat) { seat == note.author }
+  }
+}
+
+spec fn is_style_of(note: Note, cast: Cast, style: Style) -> Bool {
+  every habit: Habit {
+    source = if habit.kind is :small { note.author } else { note.model else note.author }
+    style.preference(habit) == cast.writers[source].style.preference(habit)
   }
 }
 
@@ -102,6 +109,13 @@ fn Deck.discard(edit self, used: [Str]) {
 // note and a clear one: both have four sentences, and the author's usual habits.
 fn compose_note(plan: Plan, affair: Affair, cast: Cast, edit deck: Deck, edit rng: Rng) -> Note {
   claim is_fair(result, cast)
+
+  // The note that's kept was written in its author's small habits, and the striking ones of the
+  // writer that it's meant to look like.
+  claim last Style.write(style, _, _) returned text
+    and identical(text, result.text)
+    and is_style_of(result, cast, style)
+  claim result.model != result.author
 
   loop {
     author: Seat = rng.below(writer_count)

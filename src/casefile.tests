@@ -1,5 +1,3 @@
-import ./habits { Habit }
-
 // The same letters and notes with other secrets behind them. The writers pass their habits along,
 // and from position `first` on, every note is by `author`, imitating `model`.
 pub fn with_other_secrets(case: Case, first: Size, author: Seat, model: Seat?) -> Case {

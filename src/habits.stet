@@ -54,6 +54,10 @@ pub fn Habit.spelling(self, form: Form) -> Text {
 
 // Returns the habit that has this lower-case word as one of its forms.
 pub fn Habit.of_word(word: Str) -> Habit? {
+  claim every habit: Habit {
+    (result == habit) == (word == habit.usual or word == habit.rival)
+  }
+
   for habit in Habit.all {
     if habit.usual == word or habit.rival == word { return habit }
   }
@@ -86,17 +90,62 @@ pub fn Style.imitating(self, model: Style) -> Style {
   Style { quirks: kept + copied }
 }
 
+// The token is the form of this habit that the writer doesn't prefer.
+spec fn Style.is_slip(self, token: Token, habit: Habit) -> Bool {
+  token.word == habit.word(@preference(habit).other())
+}
+
+// The document never slips in a habit of this kind.
+pub spec fn Style.is_kept(self, kind: Kind, document: Document) -> Bool {
+  every token in document.tokens {
+    every habit: Habit {
+      if habit.kind == kind { not @is_slip(token, habit) }
+    }
+  }
+}
+
+spec fn is_same_but_for_form(a: Token, b: Token) -> Bool {
+  a == b
+    or (a.gap == b.gap
+      and Habit.of_word(a.word) is not none
+      and Habit.of_word(a.word) == Habit.of_word(b.word))
+}
+
+fn draws_a_slip(edit rng: Rng) -> Bool { rng.below(slip_odds) == 0 }
+
 // Rewrites a draft as this writer would put it.
 pub fn Style.write(self, draft: Str, edit rng: Rng) -> Document {
+  // A striking habit never slips, and a small one slips only by chance.
+  claim @is_kept(:striking, result)
+  claim if draws_a_slip never returned true { @is_kept(:small, result) }
+
+  // Nothing changes but the forms of habits.
+  claim result.tokens.size == Document.parse(draft).tokens.size
+  claim every at, token in Document.parse(draft).tokens {
+    is_same_but_for_form(token, result.tokens[at])
+  }
+
   var written = Document.parse(draft)
-  for edit token in written.tokens {
+  for at, edit token in written.tokens {
+    invariant every done in written.tokens[..at] {
+      every habit: Habit {
+        if @is_slip(done, habit) { habit.kind is :small and draws_a_slip returned true }
+      }
+    }
+
     habit = Habit.of_word(token.word) else continue
-    slips = habit.kind is :small and rng.below(slip_odds) == 0
+    slips = habit.kind is :small and draws_a_slip(edit rng)
     form = if slips { @preference(habit).other() } else { @preference(habit) }
-    token = Token(token.gap, with_capital_of(token.text, habit.word(form)))
+    token = habit.in_place_of(token, form)
   }
 
   written
+}
+
+fn Habit.in_place_of(self, token: Token, form: Form) -> Token {
+  claim result.word == @word(form) and result.gap == token.gap
+
+  Token(token.gap, with_capital_of(token.text, @word(form)))
 }
 
 fn with_capital_of(original: Str, word: Str) -> Text {
