@@ -25,6 +25,13 @@ pub spec fn is_fair(note: Note, cast: Cast) -> Bool {
   }
 }
 
+// The note never slips in a striking habit of the writer that it's meant to look like.
+spec fn looks_the_part(note: Note, cast: Cast) -> Bool {
+  note.model != note.author
+    and cast.writers[note.model else note.author].style.is_kept(:striking, note.text)
+}
+
+// The style has the author's small habits, and the model's striking ones if it's an imitation.
 spec fn is_style_of(note: Note, cast: Cast, style: Style) -> Bool {
   every habit: Habit {
     source = if habit.kind is :small { note.author } else { note.model else note.author }
@@ -40,8 +47,25 @@ pub type Case {
 }
   claim @notes.size == note_count
   claim every note in @notes { is_fair(note, @cast) }
+  claim every note in @notes { looks_the_part(note, @cast) }
+  claim @cast.keeps_striking_habits()
 
 pub fn Case.new(number: CaseNumber) -> Case {
+  // Every letter on file was written in its own writer's style, and every note in its author's.
+  claim every seat: Seat {
+    every letter in result.cast.samples[seat] {
+      any Style.write(style, _, _) returned text {
+        identical(text, letter) and identical(style, result.cast.writers[seat].style)
+      }
+    }
+  }
+
+  claim every note in result.notes {
+    any Style.write(style, _, _) returned text {
+      identical(text, note.text) and is_style_of(note, result.cast, style)
+    }
+  }
+
   var rng = random.new(number)
   affair = affairs[rng.below(affairs.size)]
   cast = Cast.invent(affair, edit rng)
@@ -110,12 +134,11 @@ fn Deck.discard(edit self, used: [Str]) {
 fn compose_note(plan: Plan, affair: Affair, cast: Cast, edit deck: Deck, edit rng: Rng) -> Note {
   claim is_fair(result, cast)
 
-  // The note that's kept was written in its author's small habits, and the striking ones of the
-  // writer that it's meant to look like.
+  // The note names the author and the model of the draft that was kept.
   claim last Style.write(style, _, _) returned text
     and identical(text, result.text)
     and is_style_of(result, cast, style)
-  claim result.model != result.author
+  claim looks_the_part(result, cast)
 
   loop {
     author: Seat = rng.below(writer_count)

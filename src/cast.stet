@@ -3,7 +3,7 @@ import random { Rng }
 import ./affairs { Affair, pick }
 import ./document { Document }
 import ./evidence { Samples, count_in_letters }
-import ./habits { Style, deal_styles, writer_count }
+import ./habits { Seat, Style, deal_styles, writer_count }
 import ./patterns { letter_closings, letter_news, letter_openings }
 
 pub const letters_each = 3
@@ -35,7 +35,15 @@ pub fn Writer.name(self) -> Text { "{@first_name} {@surname}" }
 
 pub data Cast { writers: [Writer; writer_count], samples: Samples }
 
+pub spec fn Cast.keeps_striking_habits(self) -> Bool {
+  every seat: Seat {
+    every letter in @samples[seat] { @writers[seat].style.is_kept(:striking, letter) }
+  }
+}
+
 pub fn Cast.invent(affair: Affair, edit rng: Rng) -> Cast {
+  claim result.keeps_striking_habits()
+
   styles = deal_styles(edit rng)
   given = rng.sample(first_names, writer_count)
   family = rng.sample(surnames, writer_count).sorted()
@@ -71,6 +79,19 @@ fn Cast.shows_striking_habits(self) -> Bool {
 
 // Deals the patterns out like cards, so that no sentence is in two letters.
 fn write_letters(writers: [Writer; writer_count], affair: Affair, edit rng: Rng) -> Samples {
+  // Each letter is filed under the writer whose style it was written in.
+  claim every seat: Seat {
+    every letter in result[seat] {
+      any Style.write(style, _, _) returned text {
+        identical(text, letter) and identical(style, writers[seat].style)
+      }
+    }
+  }
+
+  claim every seat: Seat {
+    every letter in result[seat] { writers[seat].style.is_kept(:striking, letter) }
+  }
+
   total = writer_count * letters_each
   openings = rng.sample(letter_openings, total)
   news = rng.sample(letter_news, total * news_per_letter)
