@@ -3,6 +3,7 @@
 // the game's own way of splitting or counting words.
 import extra/term_ui as ui
 import ./app { App }
+import ./casefile { CaseNumber }
 import ./view
 
 const small_pairs: [(Str, Str)] = [
@@ -100,4 +101,86 @@ test "reading the screen is enough for full credit, and every count on it is rig
   }
 
   expect desk.press("").any(line => line.starts_with("case closed: 80 of 80."))
+}
+
+// The form of each small habit that the text uses more often, or none for a tie.
+fn leanings(text: Str) -> List<Text?> {
+  small_pairs.map(((a, b)) => {
+    lead = count(text, a) - count(text, b)
+    if lead > 0 { Text(a) } else if lead < 0 { Text(b) } else { none }
+  })
+}
+
+fn shared_forms(note: [Text?], letters: [Text?]) -> List<Str> {
+  var shared = List<Str>()
+  for at, leaning in note {
+    if leaning is some(form) and letters[at] == form { shared.push(form) }
+  }
+
+  shared
+}
+
+fn quoted_except(forms: [Str], others: [Str]) -> Text {
+  forms.filter(form => not others.has(form)).map(form => "\"{form}\"").join(", ")
+}
+
+// Each way to say who is ahead, since writers who are level could be named in either order.
+// `scoring` has the note's forms that score for each writer.
+fn true_standings(names: [Str], scoring: [List<Str>]) -> List<Text> {
+  ranked = scoring.map(forms => forms.size).sorted()
+  lead = ranked[3] - ranked[2]
+  var sentences = List<Text>()
+  for first, ahead in scoring {
+    for second, behind in scoring {
+      if first == second or ahead.size != ranked[3] or behind.size != ranked[2] { continue }
+      (won, lost) = (quoted_except(ahead, behind), quoted_except(behind, ahead))
+      words = if lost.is_empty() { "winning {won}" } else { "winning {won} but losing {lost}" }
+      sentences.push(match lead {
+        0 => "{names[first]} and {names[second]} are level, and the margin is 2."
+        1 => "{names[first]} leads {names[second]} by only 1 (the margin is 2), {words}."
+        else => "{names[first]} leads {names[second]} by {lead} (the margin is 2), {words}."
+      })
+    }
+  }
+
+  sentences
+}
+
+// Reads the ticks off the rows of small habits, as the forms that score for each writer.
+fn ticked_forms(tally: [Text]) -> List<List<Str>> {
+  end = tally.find_where(line => line.starts_with("points ")) else panic("no points")
+  var ticked = List.filled(4, List<Str>())
+  for line in tally[..end] {
+    [form, "vs", ..] = line.words().list() else continue
+
+    // Every cell has one dash, and the note's cell comes first.
+    for seat, cell in line.split_text("–").list()[2..] {
+      if cell.contains("✓") { ticked[seat].push(form) }
+    }
+  }
+
+  ticked
+}
+
+type VerdictKey = Int where 0 <= it <= 4
+
+test "in any case, the tally ticks the clues that score, and names those that decided it" (
+  number: CaseNumber,
+  verdicts: [VerdictKey; 8],
+) {
+  set_time_limit(120s)
+  var desk = Desk { app: App(number), session: ui.Session.new((72, 70)) }
+  letters = ["1", "2", "3", "4"].map(key => leanings(read_letters(desk.press(key))))
+  tabs = desk.press("").first_where(line => line.ends_with("? rules")) else panic("no tabs")
+  ["1", a, "2", b, "3", c, "4", d, ..] = tabs.words().list() else panic("no names in {tabs}")
+  for verdict in verdicts {
+    tally = desk.press(["v1", "v2", "v3", "v4", "vt"][verdict])
+    note = leanings(read_note(tally))
+    scoring = letters.map(writer => shared_forms(note, writer))
+    expect ticked_forms(tally) == scoring
+    expect true_standings([a, b, c, d], scoring)
+      .any(sentence => tally.join(" ").contains(". {sentence} small habits "))
+
+    _ = desk.press("n")
+  }
 }
