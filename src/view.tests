@@ -9,20 +9,20 @@ const right = "\x1b[C"
 const left = "\x1b[D"
 const escape = "\x1b"
 
-type Player { app: App, session: ui.Session }
+pub type Player { app: App, session: ui.Session }
 
-fn Player.new(number: CaseNumber, size: (Int, Int) = (80, 24)) -> Player {
+pub fn Player.new(number: CaseNumber, size: (Int, Int) = (80, 24)) -> Player {
   Player { app: App(number), session: ui.Session.new(size) }
 }
 
 // Returns the text on the screen after these keys are typed.
-fn Player.press(edit self, keys: Str) -> Text {
+pub fn Player.press(edit self, keys: Str) -> Text {
   @session.send_keys(keys)
   @session.render((edit provider) => with ui.View = edit provider { show(edit @app) }).text()
 }
 
 // The words on a screen, without its borders and line breaks.
-fn prose(screen: Str) -> Text { screen.replace("│", " ").words().list().join(" ") }
+pub fn prose(screen: Str) -> Text { screen.replace("│", " ").words().list().join(" ") }
 
 test "the first screen has the whole note, and states the margin" {
   var player = Player(each(1..=4))
