@@ -3,6 +3,11 @@ import ./habits { Habit }
 import ./patterns { letter_closings, letter_news, letter_openings }
 import ./patterns { note_demands, note_details, note_openings }
 
+// Everything that can go in one of this affair's blanks.
+pub fn fillers(affair: Affair) -> List<Text> {
+  affair.places + affair.things + men + ladies + days + [affair.prize, affair.event, affair.animal]
+}
+
 fn composed(affair: Affair, patterns: [Str]) -> Text {
   var rng = random.new(1)
   affair.paragraph(patterns, edit rng)

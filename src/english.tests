@@ -50,7 +50,7 @@ fn suits_both_forms(habit: Habit, before: [Str], after: [Str]) -> Bool {
   }
 }
 
-fn usual_form(token: Token) -> Str {
+pub fn usual_form(token: Token) -> Str {
   if Habit.of_word(token.word) is some(habit) { habit.usual } else { token.word }
 }
 
@@ -107,7 +107,7 @@ test "the patterns are written in the usual forms" {
   for token in every_pattern_filled(each(0..20)).tokens { expect token.word == usual_form(token) }
 }
 
-fn documents(case: Case) -> List<Document> {
+pub fn documents(case: Case) -> List<Document> {
   case.cast.samples.flat_map(letters => letters) + case.notes.map(note => note.text)
 }
 

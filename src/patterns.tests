@@ -1,0 +1,49 @@
+// These tests trace a case's sentences back to their patterns, from the finished text alone.
+import ./affairs { Affair, fillers }
+import ./casefile { Case, CaseNumber }
+import ./document { Document }
+import ./english { documents, usual_form }
+
+fn all_patterns() -> List<Str> {
+  [
+    letter_openings,
+    letter_news,
+    letter_closings,
+    note_openings,
+    note_details,
+    note_demands,
+  ].flat_map(group => group)
+}
+
+fn in_usual_forms(text: Str) -> Text {
+  Document.parse(text).tokens.map(token => usual_form(token)).join(" ")
+}
+
+// Undoes the writer's habits, and puts "_" for each blank and for anything that could fill one.
+fn outlines(texts: [Str], affair: Affair) -> List<Text> {
+  blanks = ["prize", "event", "animal", "place", "thing", "man", "lady", "day"]
+  var words = blanks.map(blank => "< {blank} >")
+  words += fillers(affair).map(filler => in_usual_forms(filler))
+  texts.map(text => {
+    var outline = in_usual_forms(text)
+    for word in words { outline = outline.replace(word, "_") }
+    outline
+  })
+}
+
+test "no two patterns are alike" {
+  affair = Case(1).affair
+  expect Set.of(outlines(all_patterns(), affair)).size == all_patterns().size
+}
+
+test "no pattern is used twice in a case" (number: CaseNumber) {
+  set_time_limit(120s)
+  case = Case(number)
+  whole_text = documents(case).map(document => document.text()).join("\n")
+  text = outlines([whole_text], case.affair)[0]
+  patterns = outlines(all_patterns(), case.affair)
+  expect patterns.filter(pattern => text.count(pattern) > 1) == []
+
+  // Every sentence was traced: six in each of 12 letters, and four in each of 8 notes.
+  expect patterns.count(pattern => text.contains(pattern)) == 12 * 6 + 8 * 4
+}
