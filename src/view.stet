@@ -29,8 +29,7 @@ pub fn show(edit app: App) {
 
   ui.with_size((columns, rows) => {
     if columns < min_columns or rows < min_rows {
-      ui.text("Please enlarge the terminal to {min_columns} by {min_rows}, or press q to quit.")
-      if ui.is_pressed(:char('q')) { ui.quit() }
+      too_small(edit app)
     } else {
       used = min(columns, max_columns)
       ui.row(height: :fill, padding: ((columns - used) / 2, 0), () => {
@@ -38,6 +37,15 @@ pub fn show(edit app: App) {
       })
     }
   })
+}
+
+fn too_small(edit app: App) {
+  if app.prompt == :quit {
+    quit_prompt(edit app)
+  } else {
+    ui.text("Please enlarge the terminal to {min_columns} by {min_rows}, or press q to quit.")
+    quit_key(edit app)
+  }
 }
 
 fn desk(edit app: App, width: Size) {
@@ -147,6 +155,12 @@ fn verdict_prompt(edit app: App) {
   if ui.is_pressed(:escape) { app.prompt = none }
 }
 
+fn quit_key(edit app: App) {
+  if ui.is_pressed(:char('q')) {
+    if app.has_work_to_lose() { app.prompt = :quit } else { ui.quit() }
+  }
+}
+
 fn quit_prompt(edit app: App) {
   key_hints([("Abandon this case?", ""), ("y", "quit"), ("Esc", "back")])
   if ui.is_pressed(:char('y')) { ui.quit() }
@@ -195,7 +209,5 @@ fn commands(edit app: App, width: Size) {
   if ui.is_pressed(:char('/')) { app.start_finding() }
   if ui.is_pressed(:char('w')) { app.turn_to(:worksheet) }
   if ui.is_pressed(:char('?')) { app.turn_to(:briefing) }
-  if ui.is_pressed(:char('q')) {
-    if app.has_work_to_lose() { app.prompt = :quit } else { ui.quit() }
-  }
+  quit_key(edit app)
 }

@@ -221,6 +221,25 @@ test "q asks first if there's work to lose" {
   expect not player.press("n").contains("Abandon") and player.app.hearing.verdicts.size == 1
 }
 
+test "q asks first on a screen that has become too small, too" {
+  var player = Player(5)
+  _ = player.press("vt")
+  player.session.resize((60, 12))
+  expect player.press("q").contains("Abandon this case?") and not player.session.has_quit()
+  expect player.press(escape).contains("Please enlarge") and not player.session.has_quit()
+  _ = player.press("qy")
+  expect player.session.has_quit()
+}
+
+test "q asks if only a worksheet would be lost, and not if nothing would" {
+  var player = Player(12)
+  (keys, asks) = each(("/till\r", true), ("1", false), ("vtn".repeat(8), false))
+  _ = player.press(keys)
+  player.session.resize(each((80, 24), (60, 12)))
+  expect player.press("q").contains("Abandon this case?") == asks
+  expect player.session.has_quit() != asks
+}
+
 test "no keys change the case, or put the cursor off the note" (choices: List<u8>) {
   set_time_limit(120s)
   var player = Player(5)
