@@ -35,3 +35,14 @@ test "any two writers differ in six small habits and four striking ones" (
   expect different.count(habit => habit.kind is :small) == 6
   expect different.count(habit => habit.kind is :striking) == 4
 }
+
+test "two small habits are shared by all, and each writer has two striking ones of their own" (
+  seed: u32,
+) {
+  var rng = random.new(seed)
+  styles = deal_styles(edit rng)
+  owners = Habit.all.map(habit => styles.count(style => style.preference(habit) is :rival))
+  expect Habit.all.count(habit => habit.kind is :small and owners[Int(habit)] is 0 | 4) == 2
+  expect Habit.all.all(habit => habit.kind is :small or owners[Int(habit)] == 1)
+  expect styles.all(style => style.quirks.count(habit => habit.kind is :striking) == 2)
+}

@@ -47,3 +47,8 @@ test "no pattern is used twice in a case" (number: CaseNumber) {
   // Every sentence was traced: six in each of 12 letters, and four in each of 8 notes.
   expect patterns.count(pattern => text.contains(pattern)) == 12 * 6 + 8 * 4
 }
+
+// Counts are made on the tokens that a style wrote, and the player sees them joined up as text.
+test "a letter or a note reads as the same words and marks that are counted" (number: CaseNumber) {
+  for document in documents(Case(number)) { expect Document.parse(document.text()) == document }
+}

@@ -184,3 +184,24 @@ test "in any case, the tally ticks the clues that score, and names those that de
     _ = desk.press("n")
   }
 }
+
+test "lining up any word of a note gives its true counts, whether or not it's a habit" {
+  // The screen is tall enough to list every "the" without a scrollbar.
+  var desk = Desk { app: App(each(1..=6)), session: ui.Session.new((72, 150)) }
+  var texts: List<Text> = [read_note(desk.press(""))]
+  texts += ["1", "2", "3", "4"].map(key => read_letters(desk.press(key)))
+  for spelling in texts[0].words() {
+    word = spelling.trim_chars(ascii_set(".,;:!?"))
+    if word.is_empty() { continue }
+
+    screen = desk.press("/{word}\r")
+    heading = screen.find_where(line => line.contains(" habit ") and line.contains(" note "))
+      else panic("no table for {word}")
+    if screen[heading].starts_with("nobody's habit") {
+      counts = texts.map(text => "{count(text, word)}").join(" ")
+      expect screen[heading + 1].words().list().join(" ") == "{word} {counts}"
+    } else {
+      expect check_counts(screen, texts).has(word)
+    }
+  }
+}
