@@ -28,19 +28,25 @@ Each small habit gives a point to every writer whose letters favour the same for
 | `?`, `q` | Read the rules, or quit |
 
 ## What's proved
-- A note's clues count exactly the words and marks of that note and the known letters, and each habit that the note uses is counted once.
-- Declining earns the full 10 exactly when no writer leads by 2 points on small habits. Naming a writer earns it exactly when they wrote the note and lead by that margin. Otherwise, declining or naming the author earns 3, and accusing anyone else earns nothing.
-- The writers, their habits, their letters and the notes don't change while a case is heard, and a verdict is final.
-- An imitator's style has the model's striking habits and the imitator's own small ones.
+- **Counts.** A note's clues count exactly the words and marks of that note and the known letters, and each habit that the note uses is counted once. Splitting text into words and marks, and drawing the counts, are only tested.
+- **Credit.** Declining earns the full 10 exactly when no writer leads by 2 points on small habits. Naming a writer earns it exactly when they wrote the note and lead by that margin. Otherwise, declining or naming the author earns 3, and accusing anyone else earns nothing. The total counts each verdict once, and is perfect exactly when every verdict went by the visible evidence. Drawing it is only tested.
+- **A case doesn't change.** No key changes the writers, their habits, their letters, the notes or a verdict that's been given, except on the summary, which can't appear before the last verdict. That covers all of `view.show`, but not the few lines of main that call it.
+- **Styles.** Every letter is written in its writer's style. Every note is written in its author's, but with the model's striking habits if it's an imitation. Writing in a style changes nothing but the forms of habits, and never slips in a striking one. It slips in a small one only if a slip was drawn for that document, and how often that happens is only tested.
+- **Secrets.** Until a note's verdict, nothing that the pages can read depends on who wrote it or whom it imitates, beyond what its text and counts show. The proof is about the methods of Hearing that `authors_are_hidden` lists, which today are all that read the case. That the screen itself doesn't depend on them is only tested.
 
-Evidence that meets the margin never points at an innocent writer. That's checked on every note as it's composed, and a draft that fails is thrown away.
+## What's checked, but not proved
+- Evidence that meets the margin never points at an innocent writer. That's checked on every note as it's composed, and a draft that fails is thrown away.
+- So is a draft that shows no striking habit, and a set of letters that doesn't show each writer's own twice.
+- The build refuses any page but the tally that asks for the points or the right verdict, by the limits in package.stet. They wouldn't stop a page from adding up the counts by itself.
 
 ## What's only tested
-- Splitting text into words and marks, and all that's drawn, including the total credit. One test plays 25 cases from the screen alone, recounts every habit's figures by its own method, and has to score 80 of 80.
-- That letters and notes are written in their author's style, and that composing a case comes to an end.
+- **The counts on the screen.** One test plays 25 cases from the screen alone, recounts every habit's figures by its own method, and has to score 80 of 80. Another recounts ordinary words in six cases.
+- **Explanations.** On random cases, the tally's ticks and its "winning … but losing …" words are recounted from the screen. Its headline, the credit and the summary are compared with the real authors, models and habits.
+- **That no page gives the answer away.** The same keys are pressed in two cases that read alike but have different authors, models and real habits. The screens have to match, colours included, until the verdict.
+- **Composing a case:** how habits are shared out, the mix of notes, that no pattern is used twice, and that it comes to an end.
 - That sentences are sound in both forms of each habit. The words next to each use are checked against lists of settings that suit both, which is less than a full grammar.
 - That a case number keeps its writers, habits, counts, authors and verdicts, for cases 1 to 200.
-- That no page gives the answer away before the verdict, and what the keys do.
+- What each key does, including that `q` asks first.
 
 ## The code
-In src/, document, habits, patterns, affairs, cast and casefile compose a case. evidence weighs a note, and hearing gives credit. app and view hold the screen's state and keys, and the other modules lay out its pages.
+In src/, document, habits, patterns, affairs, cast and casefile compose a case. evidence weighs a note, and hearing gives credit and keeps each note's author private until its verdict. app and view hold the screen's state and keys, and the other modules lay out its pages.
