@@ -36,7 +36,7 @@ Each small habit gives a point to every writer whose letters favour the same for
 
 ## What's checked, but not proved
 - Evidence that meets the margin never points at an innocent writer. That's checked on every note as it's composed, and a draft that fails is thrown away.
-- So is a draft that shows no striking habit, and a set of letters that doesn't show each writer's own twice.
+- Every note shows a striking habit, and each writer's letters show their own at least twice. Drafts are checked for that in the same way.
 - The build refuses any page but the tally that asks for the points or the right verdict, by the limits in package.stet. They wouldn't stop a page from adding up the counts by itself.
 
 ## What's only tested
