@@ -46,6 +46,29 @@ test "--case chooses the case, and y confirms abandoning it" {
   expect main() == 0 and Stdout.out.contains("case 12") and Stdout.out.contains("Abandon")
 }
 
+// tmux holds Esc back for half a second, and then sends it together with the next key.
+test "backing out of a verdict to read a writer's letters doesn't name them" {
+  run_as_written()
+  Env.arguments = ["--case", "12"]
+  Stdin.after(1s, "v")
+  Stdin.after(2s, "\x1b1")
+  Stdin.after(3s, "1")
+
+  // After a verdict, q would ask first, and it would take the Ctrl-C to end the program.
+  Stdin.after(4s, "q")
+  Stdin.after(5s, "\x03")
+  expect main() == 0 and Stdout.out.contains("Letter 1 of 3")
+}
+
+test "Esc closes every prompt, even if the next key arrives with it" {
+  run_as_written()
+  Env.arguments = ["--case", "12"]
+  Stdin.after(1s, each("v", "/", "/till\rq"))
+  Stdin.after(2s, "\x1b{each(1..=4)}")
+  Stdin.after(3s, "\x03")
+  expect main() == 130 and Stdout.out.contains("Letter 1 of 3")
+}
+
 test "a case number has to be a whole number from 1 up" {
   Env.arguments = ["--case", each("0", "-3", "x", "9223372036854775808")]
   expect main() == 2
