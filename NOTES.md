@@ -25,3 +25,4 @@ None.
 - Counts ignore capitals and take whole words and marks, so "!!" isn't a use of "!", nor "Mr." of "Mr". Greetings and signatures count too.
 - The tally lists every small habit in the note, and a striking one only if the note has its odd form.
 - Nothing is saved, so `q` asks first if a case is under way.
+- Esc closes a prompt even if another key comes right behind it. So Alt and a key count as Esc and then that key.
