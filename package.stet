@@ -12,3 +12,8 @@ limits src/main.stet
   only src/tally may use src/evidence.Evidence.points, src/evidence.Evidence.lead
   only src/tally, src/count_table may use src/evidence.Clue.fits
   only src/tally may use src/count_table.marked_row
+
+  // So does judging a made-up Note, or giving a trial verdict on a copy of the case.
+  only src/hearing, src/tally may use src/hearing.judge
+  only src/app may use src/hearing.Hearing.give
+  only src/view may use src/tally.page, src/app.App.give
