@@ -1,5 +1,5 @@
 // What the player is looking at, and what they can do. The rules of the game are in hearing.stet.
-import ./casefile { Case, CaseNumber }
+import ./casefile { Case, CaseNumber, note_count }
 import ./document { Document, Token }
 import ./habits { Habit, Seat }
 import ./hearing { Hearing, Verdict }
@@ -22,7 +22,7 @@ pub type App {
   pub typed: Text = "",
 }
   // The summary gives the writers' real habits away, so it waits for the last verdict.
-  claim if @page is :summary { @hearing.is_over() }
+  claim if @page is :summary { @hearing.verdicts.size == note_count }
 
   // view.show carries this rule on to the keys, which could replace the whole App.
   claim every method { @hearing.continues(old @hearing) }
