@@ -37,7 +37,7 @@ Each small habit gives a point to every writer whose letters favour the same for
 ## What's checked, but not proved
 - Evidence that meets the margin never points at an innocent writer. That's checked on every note as it's composed, and a draft that fails is thrown away.
 - Every note shows a striking habit, and each writer's letters show their own at least twice. Drafts are checked for that in the same way.
-- The build refuses any page but the tally that asks for the points or the right verdict, by the limits in package.stet. They wouldn't stop a page from adding up the counts by itself.
+- The build refuses any page but the tally that asks for the points or the right verdict, or tries a verdict out, by the limits in package.stet. They wouldn't stop a page from adding up the counts by itself, or src/view.stet, which takes the verdict and calls the tally, from doing either too soon.
 
 ## What's only tested
 - **The counts on the screen.** One test plays 25 cases from the screen alone, recounts every habit's figures by its own method, and has to score 80 of 80. Another recounts ordinary words in six cases.
@@ -46,7 +46,7 @@ Each small habit gives a point to every writer whose letters favour the same for
 - **Composing a case:** how habits are shared out, the mix of notes, that no pattern is used twice, and that it comes to an end.
 - That sentences are sound in both forms of each habit. The words next to each use are checked against lists of settings that suit both, which is less than a full grammar.
 - That a case number keeps its writers, habits, counts, authors and verdicts, for cases 1 to 200.
-- What each key does, including that `q` asks first.
+- What each key does, including that `q` asks first, and that Esc closes a prompt when another key comes right behind it.
 
 ## The code
 In src/, document, habits, patterns, affairs, cast and casefile compose a case. evidence weighs a note, and hearing gives credit and keeps each note's author private until its verdict. app and view hold the screen's state and keys, and the other modules lay out its pages.

@@ -91,7 +91,8 @@ table Plan       | is_imitation: Bool | is_thin: Bool {
   thin_imitation | true               | true
 }
 
-// Half of the queue is left to chance, so that the last answer can't be worked out from the others.
+// Half of the queue is left to chance, so that the last answer rarely follows from the others. It
+// does if the first seven notes are all clear, since the eighth then has to be thin.
 fn deal_plans(edit rng: Rng) -> [Plan; note_count] {
   var plans: [Plan; note_count] = [
     :own_hand,
