@@ -1,7 +1,12 @@
 # Notes
 
 ## Open questions about the spec
-None.
+1. **Should the rules page say that writers slip?** It says that small habits "stay with a writer". Yet in three cases out of five, the summary gives some writer a habit that their letters lean against. The alternatives are one more sentence on that page, or letters that always lean the right way.
+2. **May an imitation slip so often that its small habits look copied too?** About one imitation in 200 does, and nearly all of those are thin, so declining is right. The alternative is to throw such drafts away.
+3. **May the last answer follow from the first seven?** Every case has a thin note, so after seven clear ones the eighth is thin. That's 3% of cases, and the game never mentions the mix. The alternative is to allow a case with no thin note.
+4. **Should `n` on the summary ask first?** It starts a new case at once, so one press too many after the last verdict loses the summary.
+
+Changing the letters, the drafts or the mix would change what case numbers give, against rule 10. REVIEWS.md has an example of each question.
 
 ## Rules that must always hold
 1. Every count that I'm shown matches the note and the letters that I can read, and the tally leaves out no clue that scores.
@@ -16,7 +21,7 @@ None.
 10. A case number keeps its writers, their habits, its counts of each habit, its notes' authors and its right verdicts.
 
 ## Other rules
-- A writer slips into the other form of a small habit about one time in ten, and never slips in a striking one.
+- A writer slips into the other form of a small habit about one time in ten, and never slips in a striking one. Notes are picked for their evidence, so it's about one in seven in thin notes, and one in 18 in clear ones.
 - Each writer has two striking habits of their own, and shows each at least twice in their letters.
 - Any two writers differ in six of the twelve small habits. Two small habits are shared by all four.
 - Every note shows a striking habit of the writer that it's meant to look like, and its author is always one of the four.
