@@ -44,7 +44,7 @@ pub fn briefing(affair: Affair, width: Size) -> List<Line> {
   )
   lines += topic(
     "Small habits,",
-    "such as \"whilst\" for \"while\" or \":\" for \";\", stay with a writer. Each gives 1 point to every writer whose letters favour the same form as the note, by using it more often than its rival. A tie favours neither.",
+    "such as \"whilst\" for \"while\" or \":\" for \";\", stay with a writer, who slips into the other form now and then, even in an imitation. Each habit gives 1 point to every writer whose letters favour the same form as the note, by using it more often than its rival. A tie favours neither.",
     width,
   )
   lines += topic(
@@ -54,7 +54,7 @@ pub fn briefing(affair: Affair, width: Size) -> List<Line> {
   )
   lines += topic(
     "Credit",
-    "is {full_credit} for that verdict, {Outcome.lucky_guess.credit} for a lucky guess, {Outcome.too_cautious.credit} for needless caution and {Outcome.wrongly_accused.credit} for accusing the innocent.",
+    "goes by the counts that you can see: {full_credit} for that verdict, {Outcome.lucky_guess.credit} for a lucky guess, {Outcome.too_cautious.credit} for needless caution and {Outcome.wrongly_accused.credit} for accusing the innocent.",
     width,
   )
   lines

@@ -33,6 +33,21 @@ test "the first screen has the whole note, and states the margin" {
   expect screen.contains("The margin is 2 points.") and screen.contains("accusing the innocent.")
 }
 
+test "the rules say that writers slip, and that credit goes by the visible counts" {
+  var player = Player(each(1..=4))
+  screen = prose(player.press(""))
+  expect screen.contains("who slips into the other form now and then, even in an imitation.")
+  expect screen.contains("Credit goes by the counts that you can see: 10 for that verdict,")
+}
+
+test "in case 93, an imitator's slips make note 3 thin, and declining it earns 10" {
+  var player = Player(93, (80, 60))
+  screen = player.press("vtnvtnvt")
+  expect prose(screen)
+    .contains("Rightly declined, +10. Kitty Okafor wrote it, imitating Cora Corvin.")
+  expect cells(screen, "Points") == ["4", "2", "2", "3"]
+}
+
 test "a number shows every word of that writer's letters" {
   seat = each(0..4)
   var player = Player(1, (each(72, 80, 150), 60))
