@@ -16,6 +16,8 @@ Look through the note for anything that another writer might have put differentl
 
 Each small habit gives a point to every writer whose letters favour the same form as the note, so this one scores for Ashdown. Striking habits score nothing. **The margin is 2 points:** name the writer who leads all the others by that much, or else say that the evidence is too thin. That verdict earns 10. A lucky guess or needless caution earns 3, and accusing the innocent earns 0.
 
+A writer slips into the other form of a small habit now and then, even in an imitation, and credit goes by the counts that you can see. The summary gives each writer's real habits, and a line for each one that their letters lean against.
+
 | Key | What it does |
 |-|-|
 | Arrows, Enter | Choose a word or mark in the note, and line up its uses |
@@ -29,6 +31,7 @@ Each small habit gives a point to every writer whose letters favour the same for
 
 ## What's proved
 - **Counts.** A note's clues count exactly the words and marks of that note and the known letters, and each habit that the note uses is counted once. Splitting text into words and marks, and drawing the counts, are only tested.
+- **Slips.** The slips that are found for the summary are exactly the small habits whose other form is the more frequent in that writer's letters, each once, with the letters' own counts. Their order, and drawing them, are only tested.
 - **Credit.** Declining earns the full 10 exactly when no writer leads by 2 points on small habits. Naming a writer earns it exactly when they wrote the note and lead by that margin. Otherwise, declining or naming the author earns 3, and accusing anyone else earns nothing. The total counts each verdict once, and is perfect exactly when every verdict went by the visible evidence. Drawing it is only tested.
 - **A case doesn't change.** No key changes the writers, their habits, their letters, the notes or a verdict that's been given, except on the summary, which can't appear before the last verdict. That covers all of `view.show`, but not the few lines of main that call it.
 - **Styles.** Every letter is written in its writer's style. Every note is written in its author's, but with the model's striking habits if it's an imitation. Writing in a style changes nothing but the forms of habits, and never slips in a striking one. It slips in a small one only if a slip was drawn for that document, and how often that happens is only tested.
@@ -40,7 +43,7 @@ Each small habit gives a point to every writer whose letters favour the same for
 - The build refuses any page but the tally that asks for the points or the right verdict, or tries a verdict out, by the limits in package.stet. They wouldn't stop a page from adding up the counts by itself, or src/view.stet, which takes the verdict and calls the tally, from doing either too soon.
 
 ## What's only tested
-- **The counts on the screen.** One test plays 25 cases from the screen alone, recounts every habit's figures by its own method, and has to score 80 of 80. Another recounts ordinary words in six cases.
+- **The counts on the screen.** One test plays 25 cases from the screen alone, recounts every habit's figures by its own method, and has to score 80 of 80. Another recounts ordinary words in six cases, and a third recounts the summary's slips in random ones.
 - **Explanations.** On random cases, the tally's ticks and its "winning … but losing …" words are recounted from the screen. Its headline, the credit and the summary are compared with the real authors, models and habits.
 - **That no page gives the answer away.** The same keys are pressed in two cases that read alike but have different authors, models and real habits. The screens have to match, colours included, until the verdict.
 - **Composing a case:** how habits are shared out, the mix of notes, that no pattern is used twice, and that it comes to an end.

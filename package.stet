@@ -17,3 +17,6 @@ limits src/main.stet
   only src/hearing, src/tally may use src/hearing.judge
   only src/app may use src/hearing.Hearing.give
   only src/view may use src/tally.page, src/app.App.give
+
+  // A slip tells a writer's real habit, which waits for the summary.
+  only src/summary may use src/cast.Cast.slips

@@ -2,8 +2,8 @@
 import random { Rng }
 import ./affairs { Affair, pick }
 import ./document { Document }
-import ./evidence { Samples, count_in_letters }
-import ./habits { Seat, Style, deal_styles, writer_count }
+import ./evidence { Samples, count_in_letters, uses_in_letters }
+import ./habits { Form, Habit, Seat, Style, deal_styles, writer_count }
 import ./patterns { letter_closings, letter_news, letter_openings }
 
 pub const letters_each = 3
@@ -61,6 +61,58 @@ pub fn Cast.invent(affair: Affair, edit rng: Rng) -> Cast {
     cast = Cast { writers, samples: write_letters(writers, affair, edit rng) }
     if cast.shows_striking_habits() { return cast }
   }
+}
+
+// A small habit that a writer's letters lean against. `real` is the form that the writer prefers.
+pub data Slip { habit: Habit, real: Form, real_uses: Size, other_uses: Size }
+
+// How often a reader finds this form in the writer's letters.
+spec fn Cast.uses(self, seat: Seat, habit: Habit, form: Form) -> Int {
+  uses_in_letters(@samples[seat], habit.word(form))
+}
+
+spec fn Cast.leans_against(self, seat: Seat, habit: Habit) -> Bool {
+  if @writers[seat].style.quirks.has(habit) {
+    @uses(seat, habit, :usual) > @uses(seat, habit, :rival)
+  } else {
+    @uses(seat, habit, :rival) > @uses(seat, habit, :usual)
+  }
+}
+
+pub fn Cast.slips(self, seat: Seat) -> List<Slip> {
+  // Every count matches the letters.
+  claim every slip in result {
+    slip.real == @writers[seat].style.preference(slip.habit)
+      and slip.real_uses == @uses(seat, slip.habit, slip.real)
+      and slip.other_uses == @uses(seat, slip.habit, slip.real.other())
+  }
+
+  // Each small habit that they lean against is listed once, and no other is.
+  claim every habit: Habit {
+    result.count(slip => slip.habit == habit)
+      == if habit.kind is :small and @leans_against(seat, habit) { 1 } else { 0 }
+  }
+
+  var slips = List<Slip>()
+  for at, habit in Habit.all {
+    invariant every other: Habit {
+      slips.count(slip => slip.habit == other)
+        == if Int(other) < at and other.kind is :small and @leans_against(seat, other) {
+          1
+        } else {
+          0
+        }
+    }
+
+    real = @writers[seat].style.preference(habit)
+    real_uses = count_in_letters(@samples[seat], habit.word(real))
+    other_uses = count_in_letters(@samples[seat], habit.word(real.other()))
+    if habit.kind is :small and other_uses > real_uses {
+      slips.push(Slip { habit, real, real_uses, other_uses })
+    }
+  }
+
+  slips
 }
 
 // An imitator has to have had something to copy.

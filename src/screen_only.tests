@@ -205,3 +205,36 @@ test "lining up any word of a note gives its true counts, whether or not it's a 
     }
   }
 }
+
+// `habits` is the summary's line of one writer's small habits.
+fn true_slips(habits: Str, letters: Str) -> List<Text> {
+  var lines = List<Text>()
+  for real in habits.words() {
+    (a, b) = small_pairs.first_where(pair => pair.0 == real or pair.1 == real) else panic("{real}")
+    other = if real == a { b } else { a }
+    (slipped, kept) = (count(letters, other), count(letters, real))
+    if slipped > kept {
+      lines.push("slipped in the letters: \"{other}\" {slipped}, \"{real}\" {kept}")
+    }
+  }
+
+  lines
+}
+
+test "in any case, the summary counts each habit that a writer's letters lean against" (
+  number: CaseNumber,
+) {
+  set_time_limit(120s)
+  var desk = Desk { app: App(number), session: ui.Session.new((72, 70)) }
+  letters = ["1", "2", "3", "4"].map(key => read_letters(desk.press(key)))
+  screen = desk.press("vtn".repeat(8)).filter(line => not line.is_empty())
+  entries = screen[..screen.size - 1].split_where(line => line.contains(", known for ")).list()
+  expect entries.size == 5
+  for seat, entry in entries[1..] {
+    // On this narrow screen, the twelve habits may take two lines.
+    end = entry.find_where(line => line.starts_with("slipped ")) else entry.size
+    habits = entry[..end].join(" ")
+    expect habits.words().count() == 12
+    expect entry[end..] == true_slips(habits, letters[seat])
+  }
+}

@@ -1,6 +1,7 @@
 // The end of a case: how each verdict fared, and the habits that the writers really had.
 import extra/tui
 import ./casefile { note_count }
+import ./cast { Slip }
 import ./habits { Habit, Style }
 import ./hearing { Hearing, full_credit }
 import ./layout { Line, bold, dim, paragraph, run }
@@ -51,6 +52,7 @@ pub fn page(hearing: Hearing, width: Size) -> List<Line> {
       run(", known for {striking.map(habit => "\"{habit.rival}\"").join(" and ")}"),
     ])
     lines += paragraph(small_habits(writer.style), width, dim)
+    for slip in hearing.cast().slips(seat) { lines += paragraph(slip_text(slip), width) }
   }
 
   lines
@@ -61,4 +63,9 @@ fn small_habits(style: Style) -> Text {
     .filter(habit => habit.kind is :small)
     .map(habit => habit.spelling(style.preference(habit)))
     .join(" ")
+}
+
+fn slip_text(slip: Slip) -> Text {
+  (other, real) = (slip.habit.spelling(slip.real.other()), slip.habit.spelling(slip.real))
+  "Slipped in the letters: \"{other}\" {slip.other_uses}, \"{real}\" {slip.real_uses}"
 }

@@ -81,3 +81,71 @@ test "the summary lists the habits that each writer had from the start" (number:
     expect true_entries(writer).any(entry => screen.contains(entry))
   }
 }
+
+// The summary's lines, without the title bar, the tabs, the key hints or blank lines.
+fn summary_of(number: CaseNumber) -> List<Text> {
+  var player = Player(number, (80, 60))
+  lines = player.press("vtn".repeat(8)).lines().map(line => Text(line.trim()))
+  lines[2..lines.size - 1].filter(line => not line.is_empty())
+}
+
+// The lines between a writer's small habits and the next writer.
+fn slips_of(summary: [Text], surname: Str) -> List<Text> {
+  at = summary.find_where(line => line.contains(" {surname}, known for "))
+    else panic("no {surname}")
+  below = summary[at + 2..]
+  copy below[..below.find_where(line => line.contains(", known for ")) else below.size]
+}
+
+test "in case 1, Kettle and Larkspur slipped, and a tie or an unused habit gets no line" {
+  summary = summary_of(1)
+  expect slips_of(summary, "Ashdown").is_empty() and slips_of(summary, "Ibbot").is_empty()
+  expect slips_of(summary, "Kettle") == [`Slipped in the letters: "Mr" 2, "Mr." 0`]
+  expect slips_of(summary, "Larkspur") == [
+    `Slipped in the letters: "although" 3, "though" 2`,
+    `Slipped in the letters: "to-day" 3, "today" 1`,
+  ]
+}
+
+test "in case 3, Corvin and Okafor slipped, and the smallest screen scrolls to both" {
+  corvin = `Slipped in the letters: "grey" 1, "gray" 0`
+  okafor = `Slipped in the letters: ":" 2, ";" 1`
+  summary = summary_of(3)
+  expect slips_of(summary, "Corvin") == [corvin] and slips_of(summary, "Okafor") == [okafor]
+  expect summary.count(line => line.contains("Slipped")) == 2
+
+  var player = Player(3, (72, 18))
+  screen = player.press("vtn".repeat(8) + "jjjj")
+  expect screen.contains(corvin) and screen.contains(okafor)
+}
+
+test "in case 2, nobody's letters lean against a habit" {
+  expect summary_of(2) == [
+    "Case closed: 38 of 80. The usher would like a word about your fee.",
+    "Note 1  Too cautious      +3  by Ibbot",
+    "Note 2  Too cautious      +3  by Corvin",
+    "Note 3  Too cautious      +3  by Corvin, imitating Ashdown",
+    "Note 4  Rightly declined +10  by Ibbot",
+    "Note 5  Rightly declined +10  by Ibbot",
+    "Note 6  Too cautious      +3  by Ashdown, imitating Corvin",
+    "Note 7  Too cautious      +3  by Ashdown, imitating Ibbot",
+    "Note 8  Too cautious      +3  by Corvin, imitating Ashdown",
+    "Their habits, all along",
+    `Edith Ashdown, known for "!!" and "&"`,
+    "while among toward upon though till maybe since gray today Mr. :",
+    `Bram Corvin, known for "nite" and "beleive"`,
+    "while amongst toward on although till maybe since gray to-day Mr ;",
+    `Greta Ibbot, known for "thru" and "shew"`,
+    "whilst among toward on although until perhaps since gray to-day Mr. :",
+    `Ada Marlow, known for "..." and "verry"`,
+    "whilst among toward upon although until maybe because gray today Mr ;",
+  ]
+}
+
+test "no other page tells of a slip, even after the summary" {
+  var player = Player(1, (80, 60))
+  _ = player.press(each("", "vt", "vtn".repeat(8)))
+  for keys in ["?", "1", "2", "3", "4", "/though\r", "w"] {
+    expect not player.press(keys).contains("Slipped")
+  }
+}
