@@ -26,14 +26,14 @@ A writer slips into the other form of a small habit now and then, even in an imi
 | `w` | See the counts that you've collected, or the tally after a verdict |
 | `j`, `k`, Page Down, Page Up | Scroll |
 | `v`, then `1` to `4` or `t` | Name the author, or declare the evidence too thin |
-| `n` | Go on to the next note, the summary or a new case |
+| `n` | Go on to the next note, the summary or a new case, which asks first |
 | `?`, `q` | Read the rules, or quit |
 
 ## What's proved
 - **Counts.** A note's clues count exactly the words and marks of that note and the known letters, and each habit that the note uses is counted once. Splitting text into words and marks, and drawing the counts, are only tested.
 - **Slips.** The slips that are found for the summary are exactly the small habits whose other form is the more frequent in that writer's letters, each once, with the letters' own counts. Their order, and drawing them, are only tested.
 - **Credit.** Declining earns the full 10 exactly when no writer leads by 2 points on small habits. Naming a writer earns it exactly when they wrote the note and lead by that margin. Otherwise, declining or naming the author earns 3, and accusing anyone else earns nothing. The total counts each verdict once, and is perfect exactly when every verdict went by the visible evidence. Drawing it is only tested.
-- **A case doesn't change.** No key changes the writers, their habits, their letters, the notes or a verdict that's been given, except on the summary, which can't appear before the last verdict. That covers all of `view.show`, but not the few lines of main that call it.
+- **A case doesn't change.** No key changes the writers, their habits, their letters, the notes or a verdict that's been given, except in answer to "Start a new case?". That's asked only on the summary, which can't appear before the last verdict. That covers all of `view.show`, but not the few lines of main that call it.
 - **Styles.** Every letter is written in its writer's style. Every note is written in its author's, but with the model's striking habits if it's an imitation. Writing in a style changes nothing but the forms of habits, and never slips in a striking one. It slips in a small one only if a slip was drawn for that document, and how often that happens is only tested.
 - **Secrets.** Until a note's verdict, nothing that the pages can read depends on who wrote it or whom it imitates, beyond what its text and counts show. The proof is about the methods of Hearing that `authors_are_hidden` lists, which today are all that read the case. That the screen itself doesn't depend on them is only tested.
 
@@ -49,7 +49,7 @@ A writer slips into the other form of a small habit now and then, even in an imi
 - **Composing a case:** how habits are shared out, the mix of notes, that no pattern is used twice, and that it comes to an end.
 - That sentences are sound in both forms of each habit. The words next to each use are checked against lists of settings that suit both, which is less than a full grammar.
 - That a case number keeps its writers, habits, counts, authors and verdicts, for cases 1 to 200.
-- What each key does, including that `q` asks first, and that Esc closes a prompt when another key comes right behind it.
+- What each key does, including that `q` and `n` ask first, that only `y` starts a new case, and that Esc closes a prompt when another key comes right behind it.
 
 ## The code
 In src/, document, habits, patterns, affairs, cast and casefile compose a case. evidence weighs a note, and hearing gives credit and keeps each note's author private until its verdict. app and view hold the screen's state and keys, and the other modules lay out its pages.

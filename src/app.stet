@@ -9,7 +9,7 @@ import ./layout
 pub type Page = briefing | letters(Seat) | line_up(word: Text) | worksheet | summary
 
 // A question on the bottom line, which takes the keys until it's answered.
-pub type Prompt = find | verdict | quit
+pub type Prompt = find | verdict | quit | new_case
 
 // `cursor` is the position of a token in the note, and `spotted` has the note's habits that the
 // player lined up before the verdict.
@@ -18,11 +18,14 @@ pub type App {
   pub readonly page: Page = :briefing,
   pub readonly cursor: Size = 0,
   pub readonly spotted: List<Habit> = [],
-  pub prompt: Prompt? = none,
+  pub readonly prompt: Prompt? = none,
   pub typed: Text = "",
 }
   // The summary gives the writers' real habits away, so it waits for the last verdict.
   claim if @page is :summary { @hearing.verdicts.size == note_count }
+
+  // A new case is offered only with the summary showing.
+  claim if @prompt == :new_case { @page is :summary }
 
   // view.show carries this rule on to the keys, which could replace the whole App.
   claim every method { @hearing.continues(old @hearing) }
@@ -32,8 +35,16 @@ pub fn App.new(number: CaseNumber) -> App { App { hearing: Hearing(Case(number))
 pub fn App.turn_to(edit self, take page: Page) {
   proved require page is not :summary or @hearing.is_over()
 
-  @page = page
+  (@prompt, @page) = (none, page)
 }
+
+pub fn App.ask(edit self, prompt: Prompt) {
+  proved require prompt is not :new_case or @page is :summary
+
+  @prompt = prompt
+}
+
+pub fn App.close_prompt(edit self) { @prompt = none }
 
 // The cursor skips the marks that everyone uses alike.
 fn is_stop(token: Token) -> Bool { token.word != "." and token.word != "," }
@@ -61,7 +72,7 @@ pub fn App.cursor_down(edit self, rows: Int, width: Size) {
 }
 
 fn App.line_up(edit self, word: Str) {
-  @page = :line_up(word)
+  @turn_to(:line_up(word))
   if @hearing.verdict() is not none { return }
   habit = Habit.of_word(word) else return
   if @hearing.evidence().clues.any(clue => clue.habit == habit) { @spotted.push_unique(habit) }

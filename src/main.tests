@@ -69,6 +69,16 @@ test "Esc closes every prompt, even if the next key arrives with it" {
   expect main() == 130 and Stdout.out.contains("Letter 1 of 3")
 }
 
+test "Esc backs out of a new case, and Ctrl-C still ends the program while it asks" {
+  run_as_written()
+  Env.arguments = ["--case", "2"]
+  Stdin.after(1s, "vtn".repeat(8) + "n")
+  (keys, exit_code) = each(("\x1bq", 0), ("q", 130))
+  Stdin.after(2s, keys)
+  Stdin.after(3s, "\x03")
+  expect Int(main()) == exit_code and Stdout.out.contains("Start a new case?")
+}
+
 test "a case number has to be a whole number from 1 up" {
   Env.arguments = ["--case", each("0", "-3", "x", "9223372036854775808")]
   expect main() == 2

@@ -23,9 +23,12 @@ const seat_keys = ['1', '2', '3', '4']
 
 // This runs again after every key, so change the state only inside a handler.
 pub fn show(edit app: App) {
-  // No key changes the case or a verdict, until the last verdict is in and the case is summed up.
+  // No key changes the case or a verdict, until the case is summed up and the player has been asked
+  // about a new one.
   claim app.hearing.continues(old app.hearing)
-    or ((old app).hearing.is_over() and (old app).page is :summary)
+    or ((old app).hearing.is_over()
+      and (old app).page is :summary
+      and (old app).prompt == :new_case)
 
   ui.with_size((columns, rows) => {
     if columns < min_columns or rows < min_rows {
@@ -58,6 +61,7 @@ fn desk(edit app: App, width: Size) {
     some(:verdict) => verdict_prompt(edit app)
     some(:quit) => quit_prompt(edit app)
     some(:find) => find_prompt(edit app)
+    some(:new_case) => new_case_prompt(edit app)
   }
 }
 
@@ -137,7 +141,7 @@ fn find_prompt(edit app: App) {
     ui.label("Esc cancel", style: dim)
   })
 
-  if ui.is_pressed(:escape) { app.prompt = none }
+  if ui.is_pressed(:escape) { app.close_prompt() }
 }
 
 fn verdict_prompt(edit app: App) {
@@ -152,25 +156,34 @@ fn verdict_prompt(edit app: App) {
   }
 
   if ui.is_pressed(:char('t')) { app.give(:too_thin) }
-  if ui.is_pressed(:escape) { app.prompt = none }
+  if ui.is_pressed(:escape) { app.close_prompt() }
 }
 
 fn quit_key(edit app: App) {
   if ui.is_pressed(:char('q')) {
-    if app.has_work_to_lose() { app.prompt = :quit } else { ui.quit() }
+    if app.has_work_to_lose() { app.ask(:quit) } else { ui.quit() }
   }
 }
 
 fn quit_prompt(edit app: App) {
   key_hints([("Abandon this case?", ""), ("y", "quit"), ("Esc", "back")])
   if ui.is_pressed(:char('y')) { ui.quit() }
-  if ui.is_pressed(:escape) or ui.is_pressed(:char('n')) { app.prompt = none }
+  if ui.is_pressed(:escape) or ui.is_pressed(:char('n')) { app.close_prompt() }
+}
+
+fn new_case_prompt(edit app: App) {
+  key_hints([("Start a new case?", ""), ("y", "start"), ("Esc", "back")])
+
+  // The page would still scroll, as it does under the other prompts.
+  ui.intercept_keys(event => event is :key(:char('j') | :char('k') | :page_up | :page_down, _))
+  if ui.is_pressed(:char('y')) { app = App(casefile.random_number()) }
+  if ui.is_pressed(:escape) or ui.is_pressed(:char('n')) { app.close_prompt() }
 }
 
 // Handles the one key that moves the case along, and returns its hint.
 fn next_step(edit app: App) -> (Str, Str) {
   if app.hearing.verdict() is none {
-    if ui.is_pressed(:char('v')) { app.prompt = :verdict }
+    if ui.is_pressed(:char('v')) { app.ask(:verdict) }
     ("v", "verdict")
   } else if not app.hearing.is_over() {
     if ui.is_pressed(:char('n')) { app.call_next_note() }
@@ -179,7 +192,7 @@ fn next_step(edit app: App) -> (Str, Str) {
     if ui.is_pressed(:char('n')) { app.turn_to(:summary) }
     ("n", "sum up")
   } else {
-    if ui.is_pressed(:char('n')) { app = App(casefile.random_number()) }
+    if ui.is_pressed(:char('n')) { app.ask(:new_case) }
     ("n", "new case")
   }
 }

@@ -220,7 +220,38 @@ test "a case ends with a summary, and then another begins" {
   thin = Case(5).notes.count(note => note.evidence.finding() is none)
   expect screen.contains("Case closed: {10 * thin + 3 * (8 - thin)} of 80.")
   expect screen.count("Rightly declined") == thin and screen.count("Too cautious") == 8 - thin
-  expect player.press("n").contains("(1 of 8)") and player.app.hearing.credit() == 0
+  expect player.press("ny").contains("(1 of 8)") and player.app.hearing.credit() == 0
+}
+
+fn above_bottom_line(screen: Str) -> Str { screen.trim_end().cut_last('\n').0 }
+
+test "n on the summary asks first, and n or Esc goes back to it" {
+  var player = Player(2, each((80, 24), (72, 18)))
+  summary = player.press("vtn".repeat(8) + each("", "j"))
+  question = player.press("n")
+  expect question.contains("Start a new case?") and not summary.contains("Start a new case?")
+  expect above_bottom_line(question) == above_bottom_line(summary)
+  expect player.press(each("n", escape)) == summary
+}
+
+test "the game's other keys do nothing while it asks about a new case" {
+  // The summary is scrolled partway, so that it could move in either direction.
+  var player = Player(2, (72, 18))
+  question = player.press("vtn".repeat(8) + "jn")
+  var keys: List<Text> = ["\r", "\t", up, down, left, right, page_up, page_down]
+  for char in ' '..='~' {
+    if char is not 'y' | 'n' { keys.push("{Char(char)}") }
+  }
+
+  for key in keys {
+    expect player.press(key) == question and not player.session.has_quit()
+  }
+}
+
+test "however often n is pressed, the summary isn't lost, and y alone doesn't lose it" {
+  var player = Player(2)
+  screen = player.press("vtn".repeat(8) + "y" + "n".repeat(each(0..6)))
+  expect screen.contains("case 2 ") and screen.contains("Case closed: 38 of 80.")
 }
 
 test "case 12 has the row that README.md quotes" {
@@ -276,8 +307,8 @@ test "no keys change the case, or put the cursor off the note" (choices: List<u8
   var player = Player(5)
   _ = player.press("")
   for choice in choices {
-    // From here, n would begin another case.
-    if player.app.page is :summary { return }
+    // From here, y would begin another case.
+    if player.app.prompt == :new_case { return }
     events = player.session.active_events()
     player.session.send_event(events[choice % events.size])
     _ = player.press("")

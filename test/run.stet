@@ -41,6 +41,10 @@ fn main() {
   }
 
   wait_for(terminal, edit screen, "Case closed")
+  terminal.add("n".bytes)
+  wait_for(terminal, edit screen, "Start a new case?")
+  terminal.add("n".bytes)
+  wait_for(terminal, edit screen, "n new case")
   terminal.add("q".bytes)
 
   // Read to the end, since it can't end while the terminal's buffer is full.
