@@ -17,10 +17,14 @@ pub fn Player.new(number: CaseNumber, size: (Int, Int) = (80, 24)) -> Player {
   Player { app: App(number), session: ui.Session.new(size) }
 }
 
+fn Player.frame(edit self) -> tui.Frame {
+  @session.render((edit provider) => with ui.View = edit provider { show(edit @app) })
+}
+
 // Returns the text on the screen after these keys are typed.
 pub fn Player.press(edit self, keys: Str) -> Text {
   @session.send_keys(keys)
-  @session.render((edit provider) => with ui.View = edit provider { show(edit @app) }).text()
+  @frame().text()
 }
 
 // The words on a screen, without its borders and line breaks.
@@ -169,6 +173,26 @@ test "any word can be looked up, with or without capitals" {
   expect cells(player.press("/DEAR\r"), "dear") == ["0", "3", "3", "3", "3"]
   expect cells(player.press("/ jackdaw \r"), "jackdaw") == ["0", "0", "0", "0", "0"]
   expect player.press("/{"w".repeat(500)}\r").contains("www… 0")
+}
+
+// What's drawn under the first letter of "Note" and of each surname, in a line-up of case 12. This
+// goes by the frame's cells, and doesn't work out how wide any text is.
+fn under_headings(frame: tui.Frame) -> List<Text> {
+  lines = frame.text().lines().map(line => Text(line))
+  row = lines.find_where(line => line.contains(" habit ")) else panic("no table in {lines}")
+  ["Note", "Ashdown", "Ellery", "Okafor", "Quill"].map(heading => {
+    column = lines[row].cut_text(heading).0.size
+    var left_side = tui.Frame.new((column + 1, frame.rows))
+    left_side.put_frame(0, 0, frame)
+    left_side.put(0, row + 1, ".".repeat(column - 1), Style {})
+    Text(left_side.text().lines()[row + 1].trim_chars("."))
+  })
+}
+
+test "in case 12, the zeros for a word in wide characters start under their headings" {
+  var player = Player(12)
+  _ = player.press("/{each("zebra", "漢", "😀")}\r")
+  expect under_headings(player.frame()) == [" 0", " 0", " 0", " 0", " 0"]
 }
 
 test "a phrase isn't looked up, and Esc closes the prompt" {
