@@ -195,6 +195,28 @@ test "in case 12, the zeros for a word in wide characters start under their head
   expect under_headings(player.frame()) == [" 0", " 0", " 0", " 0", " 0"]
 }
 
+// A run of one mark is a single token, and 30 of them are too wide for their column.
+type Repeats = Int where 1 <= it <= 30
+
+fn expect_counts_under_headings(typed: Str) {
+  var player = Player(12, (72, 18))
+
+  // If what's pasted isn't one token, the table for "the" stays.
+  _ = player.press("/the\r/\x1b[200~{typed}\x1b[201~\r")
+  expect under_headings(player.frame()).all(cells => cells.bytes is [' ', '0'..='9'])
+}
+
+test "each count starts under its heading, whatever was typed" (char: Char, repeats: Repeats) {
+  set_time_limit(120s)
+  expect_counts_under_headings("{char}".repeat(repeats))
+}
+
+// Drawn characters are seldom of these kinds.
+test "so it does for wide, combining, invisible and control characters, and for flags" {
+  char = each("漢", "😀", "é", "\u{301}", "\u{200d}", "\u{fe0f}", "\u{202e}", "\u{ad}", "\x01", "🇦")
+  expect_counts_under_headings(char.repeat(each(1, 2, 11, 12, 23)))
+}
+
 test "a phrase isn't looked up, and Esc closes the prompt" {
   var player = Player(1)
   expect player.press("/on the\r").contains("Line up one word")
