@@ -13,12 +13,9 @@ const writer_width = 9
 
 // `cell` gives the text and style in each writer's column.
 pub fn row(label: Str, in_note: Str, style: Style, cell: fn(Seat) -> (Text, Style)) -> Line {
-  var line: Line = [
-    run(
-      tui.truncate(label, label_width - 1).pad_end(label_width) + in_note.pad_end(note_width),
-      style,
-    ),
-  ]
+  shown = tui.truncate(label, label_width - 1)
+  gap = " ".repeat(label_width - tui.display_width(shown))
+  var line: Line = [run(shown + gap + in_note.pad_end(note_width), style)]
   for seat in 0..writer_count {
     (text, cell_style) = cell(seat)
     line += [run(text, cell_style), run(" ".repeat(writer_width - text.char_count()))]
