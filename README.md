@@ -40,12 +40,13 @@ A writer slips into the other form of a small habit now and then, even in an imi
 ## What's checked, but not proved
 - Evidence that meets the margin never points at an innocent writer. That's checked on every note as it's composed, and a draft that fails is thrown away.
 - Every note shows a striking habit, and each writer's letters show their own at least twice. Drafts are checked for that in the same way.
-- The build refuses any page but the tally that asks for the points or the right verdict, or tries a verdict out, by the limits in package.stet. They wouldn't stop a page from adding up the counts by itself, or src/view.stet, which takes the verdict and calls the tally, from doing either too soon.
+- The build refuses any page but the tally that asks for the points or the right verdict, or tries a verdict out, by the limits in package.stet. They wouldn't stop a page from adding up the counts by itself, or src/view.stet, which takes the verdict and calls the tally, from doing either too soon. That's left to the tests below.
 
 ## What's only tested
 - **The counts on the screen.** One test plays 25 cases from the screen alone, recounts every habit's figures by its own method, and has to score 80 of 80. Another recounts ordinary words in six cases, and a third recounts the summary's slips in random ones.
 - **Explanations.** On random cases, the tally's ticks and its "winning … but losing …" words are recounted from the screen. Its headline, the credit and the summary are compared with the real authors, models and habits.
 - **That no page gives the answer away.** The same keys are pressed in two cases that read alike but have different authors, models and real habits. The screens have to match, colours included, until the verdict.
+- **That no page tells whether a note is thin, or who leads.** The same keys are pressed in three cases that differ only in their letters' small habits. Nobody leads in two of them, and the third may have any right verdict. Until the verdict, each row of its screen has to match one of the other two, colours included, but for which way round its counts go. The letters are altered after the case is composed, so this wouldn't see a hint that was stored when the case began.
 - **Composing a case:** how habits are shared out, the mix of notes, that no pattern is used twice, and that it comes to an end.
 - That sentences are sound in both forms of each habit. The words next to each use are checked against lists of settings that suit both, which is less than a full grammar.
 - That a case number keeps its writers, habits, counts, authors and verdicts, for cases 1 to 200.

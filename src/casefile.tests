@@ -1,3 +1,5 @@
+import ./habits { Form }
+
 // The same letters and notes with other secrets behind them. The writers pass their habits along,
 // and from position `first` on, every note is by `author`, imitating `model`.
 pub fn with_other_secrets(case: Case, first: Size, author: Seat, model: Seat?) -> Case {
@@ -7,6 +9,26 @@ pub fn with_other_secrets(case: Case, first: Size, author: Seat, model: Seat?) -
   }
 
   for edit note in notes[first..] { (note.author, note.model) = (author, model) }
+
+  Case { ..case, cast, notes }
+}
+
+// The same notes, with letters in which each writer uses each small habit once, in the form that
+// `leaning` gives. Each of those has a line to itself, so that it can't move any other text. The
+// notes before position `first` keep their old evidence, and so their tallies and credit.
+pub fn with_leanings(case: Case, first: Size, leaning: fn(Seat, Habit) -> Form) -> Case {
+  var cast = case.cast, notes = case.notes
+  for seat, edit letters in cast.samples {
+    for edit letter in letters {
+      letter.tokens.retain(token => Habit.of_word(token.word)?.kind != :small)
+    }
+
+    small = Habit.all.filter(habit => habit.kind is :small)
+    forms = small.map(habit => habit.spelling(leaning(seat, habit)))
+    letters.insert(0, Document.parse(forms.join("\n")))
+  }
+
+  for edit note in notes[first..] { note.evidence = weigh(note.text, cast.samples) }
 
   Case { ..case, cast, notes }
 }
