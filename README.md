@@ -35,12 +35,12 @@ A writer slips into the other form of a small habit now and then, even in an imi
 - **Credit.** Declining earns the full 10 exactly when no writer leads by 2 points on small habits. Naming a writer earns it exactly when they wrote the note and lead by that margin. Otherwise, declining or naming the author earns 3, and accusing anyone else earns nothing. The total counts each verdict once, and is perfect exactly when every verdict went by the visible evidence. Drawing it is only tested.
 - **A case doesn't change.** No key changes the writers, their habits, their letters, the notes or a verdict that's been given, except in answer to "Start a new case?". That's asked only on the summary, which can't appear before the last verdict. That covers all of `view.show`, but not the few lines of main that call it.
 - **Styles.** Every letter is written in its writer's style. Every note is written in its author's, but with the model's striking habits if it's an imitation. Writing in a style changes nothing but the forms of habits, and never slips in a striking one. It slips in a small one only if a slip was drawn for that document, and how often that happens is only tested.
-- **Secrets.** Until a note's verdict, nothing that the pages can read depends on who wrote it or whom it imitates, beyond what its text and counts show. The proof is about the methods of Hearing that `authors_are_hidden` lists, which today are all that read the case. That the screen itself doesn't depend on them is only tested.
+- **Secrets.** Until a note's verdict, nothing that the pages can read depends on who wrote it or whom it imitates, beyond what its text and counts show. The proof is about the methods of Hearing that `authors_are_hidden` lists, which today are all that read the case. That the screen itself doesn't depend on them is only tested. `view.show` gives a verdict, even on a copy of the case, only right after `1` to `4` or `t`, and composes a case only right after `y`.
 
 ## What's checked, but not proved
 - Evidence that meets the margin never points at an innocent writer. That's checked on every note as it's composed, and a draft that fails is thrown away.
 - Every note shows a striking habit, and each writer's letters show their own at least twice. Drafts are checked for that in the same way.
-- The build refuses any page but the tally that asks for the points or the right verdict, or tries a verdict out, by the limits in package.stet. They wouldn't stop a page from adding up the counts by itself, or src/view.stet, which takes the verdict and calls the tally, from doing either too soon. That's left to the tests below.
+- The build refuses any page but the tally that asks for the points or the right verdict, or tries a verdict out, by the limits in package.stet. They wouldn't stop a page from adding up the counts by itself, or src/view.stet from calling the tally too soon. That's left to the tests below.
 
 ## What's only tested
 - **The counts on the screen.** One test plays 25 cases from the screen alone, recounts every habit's figures by its own method, and has to score 80 of 80. Another recounts ordinary words in six cases, and a third recounts the summary's slips in random ones.
@@ -50,7 +50,7 @@ A writer slips into the other form of a small habit now and then, even in an imi
 - **Composing a case:** how habits are shared out, the mix of notes, that no pattern is used twice, and that it comes to an end.
 - That sentences are sound in both forms of each habit. The words next to each use are checked against lists of settings that suit both, which is less than a full grammar.
 - That a case number keeps its writers, habits, counts, authors and verdicts, for cases 1 to 200.
-- What each key does, including that `q` and `n` ask first, that only `y` starts a new case, and that Esc closes a prompt when another key comes right behind it.
+- What each key does, including that `q` and `n` ask first, and that Esc closes a prompt when another key comes right behind it.
 
 ## The code
 In src/, document, habits, patterns, affairs, cast and casefile compose a case. evidence weighs a note, and hearing gives credit and keeps each note's author private until its verdict. app and view hold the screen's state and keys, and the other modules lay out its pages.

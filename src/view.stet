@@ -3,6 +3,7 @@ import extra/term_ui as ui
 import extra/tui { Style }
 import ./app { App, Page }
 import ./casefile { note_count }
+import ./hearing
 import ./layout { Line, bold, dim, run }
 import ./line_up
 import ./pages { token_style, writer_style }
@@ -29,6 +30,16 @@ pub fn show(edit app: App) {
     or ((old app).hearing.is_over()
       and (old app).page is :summary
       and (old app).prompt == :new_case)
+
+  // Drawing never tries a verdict out, even on a copy.
+  claim before hearing.Hearing.give(_, _) {
+    last ui.is_pressed(key, _, _) returned true and key is :char('1'..='4' | 't')
+  }
+
+  // Nor does it compose the case again, to look ahead in it. Only y begins one.
+  claim before casefile.Case.new(_) {
+    last ui.is_pressed(key, _, _) returned true and key == :char('y')
+  }
 
   ui.with_size((columns, rows) => {
     if columns < min_columns or rows < min_rows {
