@@ -32,4 +32,4 @@ None.
 - Nothing is saved, so `q` asks first if a case is under way.
 - `n` on the summary asks "Start a new case?", with the summary still showing. `y` starts a random case, Esc or `n` goes back, and the game's other keys do nothing, even `q` and those that scroll. On the summary itself, `q` quits at once.
 - Each count starts under its heading, whatever was typed.
-- Esc closes a prompt even if another key comes right behind it. So Alt and a key count as Esc and then that key.
+- Esc closes a prompt even if another key comes right behind it. So Alt and a key count as Esc and then that key. README.md gives the limit, for `[` and `O`.

@@ -29,6 +29,8 @@ A writer slips into the other form of a small habit now and then, even in an imi
 | `n` | Go on to the next note, the summary or a new case, which asks first |
 | `?`, `q` | Read the rules, or quit |
 
+Esc closes a prompt, unless `[` or a capital `O` comes right behind it, since that can't be told from the start of an arrow key. If the prompt stays open, press Esc again.
+
 ## What's proved
 - **Counts.** A note's clues count exactly the words and marks of that note and the known letters, and each habit that the note uses is counted once. Splitting text into words and marks, and drawing the counts, are only tested.
 - **Slips.** The slips that are found for the summary are exactly the small habits whose other form is the more frequent in that writer's letters, each once, with the letters' own counts. Their order, and drawing them, are only tested.
@@ -50,6 +52,7 @@ A writer slips into the other form of a small habit now and then, even in an imi
 - **Composing a case:** how habits are shared out, the mix of notes, that no pattern is used twice, and that it comes to an end.
 - That sentences are sound in both forms of each habit. The words next to each use are checked against lists of settings that suit both, which is less than a full grammar.
 - That a case number keeps its writers, habits, counts, authors and verdicts, for cases 1 to 200.
+- That each count starts under its heading, whatever was typed. That goes by Unicode's widths, and a terminal may have its own for a rare character.
 - What each key does, including that `q` and `n` ask first, and that Esc closes a prompt when another key comes right behind it.
 
 ## The code

@@ -18,12 +18,12 @@ Neither was a fault in the game as it stood, and both are now closed.
 - The proof that the summary waits for the last verdict trusted `Hearing.is_over`, and still passed when that was true a verdict too soon.
 
 ### For the owner to decide
-These are the open questions in NOTES.md. The figures are for cases 1 to 100,000.
+The owner has since settled all four, and NOTES.md has the rules. The figures are for cases 1 to 100,000.
 1. **The summary can seem to contradict the letters,** as it does in 60,240 cases. In case 1 it gives Larkspur "though", while her letters have "although" three times and "though" twice. Scoring goes by the letters, so no credit is lost.
 2. **An imitation can have more of its model's small habits than its author's,** as 1,841 of 400,129 do. In note 3 of case 93, Okafor slips five times, and the evidence leans to Corvin, whom she's imitating, by 1.
 3. **The eighth note has to be thin** in 2,932 cases, such as case 8, because the first seven are clear.
 4. **Pressing `n` twice after the last verdict** skips the summary, and there's no way back to it.
 
 ### Left as it is
-- Looking up a word in wide characters, such as Chinese, pushes its row of zeros out of line with the headings.
+- Looking up a word in wide characters, such as Chinese, pushes its row of zeros out of line with the headings. This has since been fixed.
 - Esc with `[` or a capital `O` right behind it is still read as the start of a key such as an arrow. Neither is a key in the game.
