@@ -16,6 +16,9 @@ None.
 10. A case number keeps its writers, their habits, its counts of each habit, its notes' authors and its right verdicts. Its letters and notes stay as they are, unless a sentence is reworded for rule 9.
 11. Every count on the summary matches the letters that I can read, and no habit that they lean against goes without its line.
 12. Before my verdict, only the text and its counts tell me whether a note is thin, or who leads.
+13. Once I've seen a tally, its verdict is in the book for good, however the game ends, unless the screen said "Not saved".
+14. Every figure on the casebook page matches the tallies that I can reopen.
+15. A reopened case has the same letters, notes, verdicts and sheets, and gives away no more than when I left it.
 
 ## Other rules
 - A writer slips into the other form of a small habit about one time in ten, and never slips in a striking one. Notes are picked for their evidence, so it's about one in seven in thin notes, and one in 18 in clear ones.
@@ -29,7 +32,14 @@ None.
 - No sentence pattern is used twice in a case.
 - Counts ignore capitals and take whole words and marks, so "!!" isn't a use of "!", nor "Mr." of "Mr". Greetings and signatures count too.
 - The tally lists every small habit in the note, and a striking one only if the note has its odd form.
-- Nothing is saved, so `q` asks first if a case is under way.
-- `n` on the summary asks "Start a new case?", with the summary still showing. `y` starts a random case, Esc or `n` goes back, and the game's other keys do nothing, even `q` and those that scroll. On the summary itself, `q` quits at once.
+- A change is a verdict, or a new row on the sheet of a note that has no verdict. A case enters the book with its first change, and each change is saved before it's shown.
+- If a save fails, play goes on, every page says "Not saved", and `q` asks first. Otherwise `q` quits at once. The next change saves all that's outstanding.
+- A missing or empty book is a new one. If the book can't be read, isn't a casebook or is in use, the game says so, names the path, exits with 1 and leaves it untouched.
+- An unfinished case reopens on the sheet of its first note without a verdict. A finished one reopens on its summary, and can't be played again in that book.
+- Without `--case`, the game opens the unfinished case that changed last, or else a random one. A random case is never one that's in the book.
+- `p` goes to the tally of the note before, with the stars that it had at the verdict. From the summary it goes to note 8, and on note 1 it does nothing. `n` goes forward one note, but never past a note without a verdict.
+- `b` opens the casebook unless a prompt is open, with "New case" chosen. `b` or Esc goes back to the same page, scrolled as it was. The keys that play a case do nothing there, and those include `j`, `k`, Page Up and Page Down.
+- The casebook lists the three small habits that the most tallies starred, with ties in the summary's order, and none that was never missed. Its cases come last changed first, and opening a case doesn't change it.
+- `n` on the summary asks "Start a new case?", with the summary still showing. `y` starts a random case, Esc or `n` goes back, and the game's other keys do nothing, even `q` and those that scroll.
 - Each count starts under its heading, whatever was typed.
 - Esc closes a prompt even if another key comes right behind it. So Alt and a key count as Esc and then that key. README.md gives the limit, for `[` and `O`.
