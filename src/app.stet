@@ -1,4 +1,5 @@
 // What the player is looking at, and what they can do. The rules of the game are in hearing.stet.
+import ./book { Book }
 import ./casefile { Case, CaseNumber, note_count }
 import ./document { Document, Token }
 import ./habits { Habit, Seat }
@@ -11,13 +12,12 @@ pub type Page = briefing | letters(Seat) | line_up(word: Text) | worksheet | sum
 // A question on the bottom line, which takes the keys until it's answered.
 pub type Prompt = find | verdict | quit | new_case
 
-// `cursor` is the position of a token in the note, and `spotted` has the note's habits that the
-// player lined up before the verdict.
+// `cursor` is the position of a token in the note.
 pub type App {
   pub readonly hearing: Hearing,
+  pub readonly book: Book,
   pub readonly page: Page = :briefing,
   pub readonly cursor: Size = 0,
-  pub readonly spotted: List<Habit> = [],
   pub readonly prompt: Prompt? = none,
   pub typed: Text = "",
 }
@@ -30,7 +30,7 @@ pub type App {
   // view.show carries this rule on to the keys, which could replace the whole App.
   claim every method { @hearing.continues(old @hearing) }
 
-pub fn App.new(number: CaseNumber) -> App { App { hearing: Hearing(Case(number)) } }
+pub fn App.new(number: CaseNumber) -> App { App { hearing: Hearing(Case(number)), book: Book() } }
 
 pub fn App.turn_to(edit self, take page: Page) {
   proved require page is not :summary or @hearing.is_over()
@@ -71,11 +71,16 @@ pub fn App.cursor_down(edit self, rows: Int, width: Size) {
   @cursor = candidates.min_by(at => (spots[at].column - here.column).abs()) else return
 }
 
+// The note's habits that the player lined up before its verdict.
+pub fn App.spotted(self) -> List<Habit> { @book.sheet(@hearing.case_number(), @hearing.at) }
+
 fn App.line_up(edit self, word: Str) {
   @turn_to(:line_up(word))
   if @hearing.verdict() is not none { return }
   habit = Habit.of_word(word) else return
-  if @hearing.evidence().clues.any(clue => clue.habit == habit) { @spotted.push_unique(habit) }
+  if @hearing.evidence().clues.any(clue => clue.habit == habit) and not @spotted().has(habit) {
+    @book.add_row(@hearing.case_number(), @hearing.affair().title, habit)
+  }
 }
 
 pub fn App.line_up_at_cursor(edit self) { @line_up(@hearing.note_text().tokens[@cursor].word) }
@@ -95,21 +100,25 @@ pub fn App.line_up_typed(edit self) {
 
 // The habits to colour in the text. A verdict reveals those that the player missed.
 pub fn App.marked(self) -> List<Habit> {
-  if @hearing.verdict() is none { return @spotted }
+  if @hearing.verdict() is none { return @spotted() }
   @hearing.evidence().clues.filter(clue => clue.matters()).map(clue => clue.habit)
 }
 
 pub fn App.give(edit self, verdict: Verdict) {
   @hearing.give(verdict)
+  outcome = @hearing.outcomes()[@hearing.at]
+  small_habits =
+    @hearing.evidence().clues.map(clue => clue.habit).filter(habit => habit.kind is :small)
+  @book.add_ruling(@hearing.case_number(), @hearing.affair().title, verdict, outcome, small_habits)
   (@prompt, @page) = (none, :worksheet)
 }
 
 pub fn App.call_next_note(edit self) {
   @hearing.call_next_note()
-  (@page, @cursor, @spotted) = (:worksheet, 0, [])
+  (@page, @cursor) = (:worksheet, 0)
 }
 
 // Nothing is saved, so quitting partway through a case loses work.
 pub fn App.has_work_to_lose(self) -> Bool {
-  not @hearing.is_over() and not (@hearing.verdicts.is_empty() and @spotted.is_empty())
+  not @hearing.is_over() and not (@hearing.verdicts.is_empty() and @spotted().is_empty())
 }

@@ -120,11 +120,11 @@ fn page_lines(app: App, width: Size) -> List<Line> {
       app.hearing.judged_notes()[app.hearing.at],
       verdict,
       app.hearing.cast(),
-      app.spotted,
+      app.spotted(),
       width,
     )
     :summary => summary.page(app.hearing, width)
-    :worksheet => worksheet.page(app.hearing, app.spotted, width)
+    :worksheet => worksheet.page(app.hearing, app.spotted(), width)
     :line_up(word) => line_up.page(word, app.hearing.note_text(), app.hearing.cast(), width)
   }
 }

@@ -11,7 +11,7 @@ const page_up = "\x1b[5~"
 const page_down = "\x1b[6~"
 const escape = "\x1b"
 
-pub type Player { app: App, session: ui.Session }
+pub type Player { pub app: App, pub session: ui.Session }
 
 pub fn Player.new(number: CaseNumber, size: (Int, Int) = (80, 24)) -> Player {
   Player { app: App(number), session: ui.Session.new(size) }

@@ -1,0 +1,68 @@
+// The player's work on every case. It's only ever added to.
+import ./casefile { CaseNumber, note_count }
+import ./habits { Habit }
+import ./hearing { Outcome, Verdict }
+
+// A note that has had its verdict, with the habits that were on its sheet by then. `outcome` and
+// `small_habits` repeat what its tally shows, because composing 1,000 cases to find them out again
+// would take two seconds.
+pub data Ruling {
+  verdict: Verdict,
+  sheet: List<Habit>,
+  outcome: Outcome,
+  small_habits: List<Habit>,
+}
+
+// One case. `open_sheet` belongs to its first note without a verdict, and `last_change` is what the
+// book's `change_count` came to when this case last changed.
+pub data Entry {
+  title: Text,
+  rulings: List<Ruling> = [],
+  open_sheet: List<Habit> = [],
+  last_change: Size = 0,
+} where rulings.size <= note_count
+
+pub type Book { pub readonly entries: Map<CaseNumber, Entry>, change_count: Size }
+
+pub fn Book.new() -> Book { Book { entries: Map(), change_count: 0 } }
+
+pub fn Book.rulings(self, number: CaseNumber) -> List<Ruling> {
+  if @entries.get(number) is some(entry) { entry.rulings } else { [] }
+}
+
+// The sheet of a note that the player has reached.
+pub fn Book.sheet(self, number: CaseNumber, at: Size) -> List<Habit> {
+  entry = @entries.get(number) else return []
+  if entry.rulings.get(at) is some(ruling) { ruling.sheet } else { entry.open_sheet }
+}
+
+// Adds a row to the sheet of the case's first note without a verdict.
+pub fn Book.add_row(edit self, number: CaseNumber, title: Str, habit: Habit) {
+  @change_count += 1
+  edit entry = @entries.get_or_insert(number, Entry { title })
+  entry.open_sheet.push(habit)
+  entry.last_change = @change_count
+}
+
+// Records the verdict on that note, and closes its sheet.
+pub fn Book.add_ruling(
+  edit self,
+  number: CaseNumber,
+  title: Str,
+  verdict: Verdict,
+  outcome: Outcome,
+  take small_habits: List<Habit>,
+) {
+  require @rulings(number).size < note_count
+
+  @change_count += 1
+  edit entry = @entries.get_or_insert(number, Entry { title })
+  sheet = replace(edit entry.open_sheet, [])
+  entry.rulings.push(Ruling { verdict, sheet, outcome, small_habits })
+  entry.last_change = @change_count
+}
+
+// The numbers of the cases, the last changed first.
+pub fn Book.numbers(self) -> List<CaseNumber> {
+  @entries.keys().sorted_by(number => -@entries[number].last_change)
+}
