@@ -118,6 +118,16 @@ pub fn App.call_next_note(edit self) {
   (@page, @cursor) = (:worksheet, 0)
 }
 
+// The summary comes after the last note, which stays before the court meanwhile.
+pub fn App.look_back(edit self) {
+  if @page is not :summary {
+    if @hearing.at == 0 { return }
+    @hearing.recall_note()
+  }
+
+  (@prompt, @page, @cursor) = (none, :worksheet, 0)
+}
+
 // Nothing is saved, so quitting partway through a case loses work.
 pub fn App.has_work_to_lose(self) -> Bool {
   not @hearing.is_over() and not (@hearing.verdicts.is_empty() and @spotted().is_empty())

@@ -77,7 +77,7 @@ pub type Hearing {
   pub readonly at: Size = 0,
   pub readonly verdicts: List<Verdict> = [],
 }
-  claim @at < note_count and @at <= @verdicts.size <= @at + 1
+  claim @at < note_count and @at <= @verdicts.size <= note_count
 
   // The writers, their habits, their letters and the notes never change.
   claim every method { identical(@case, old @case) }
@@ -122,9 +122,15 @@ pub fn Hearing.give(edit self, verdict: Verdict) {
 }
 
 pub fn Hearing.call_next_note(edit self) {
-  require @verdict() is not none and not @is_over()
+  require @verdict() is not none and @at < note_count - 1
 
   @at += 1
+}
+
+pub fn Hearing.recall_note(edit self) {
+  require @at > 0
+
+  @at -= 1
 }
 
 pub fn Hearing.outcomes(self) -> List<Outcome> {

@@ -196,7 +196,7 @@ fn next_step(edit app: App) -> (Str, Str) {
   if app.hearing.verdict() is none {
     if ui.is_pressed(:char('v')) { app.ask(:verdict) }
     ("v", "verdict")
-  } else if not app.hearing.is_over() {
+  } else if app.hearing.at < note_count - 1 {
     if ui.is_pressed(:char('n')) { app.call_next_note() }
     ("n", "next note")
   } else if app.page is not :summary {
@@ -220,16 +220,17 @@ fn commands(edit app: App, width: Size) {
   var hints = List<(Str, Str)>()
   if app.page is not :summary {
     cursor_keys(edit app, width)
-    hints = [("←↑↓→", "word"), ("Enter", "line up")]
+    hints = [("←↑↓→ Enter", "line up")]
   }
 
-  hints += [("/", "find"), ("j k", "scroll"), next_step(edit app), ("q", "quit")]
+  hints += [("/", "find"), ("j k", "scroll"), ("p", "back"), next_step(edit app), ("q", "quit")]
   key_hints(hints)
 
   for seat, key in seat_keys {
     if ui.is_pressed(:char(key)) { app.turn_to(:letters(seat)) }
   }
 
+  if ui.is_pressed(:char('p')) { app.look_back() }
   if ui.is_pressed(:char('/')) { app.start_finding() }
   if ui.is_pressed(:char('w')) { app.turn_to(:worksheet) }
   if ui.is_pressed(:char('?')) { app.turn_to(:briefing) }
