@@ -30,7 +30,19 @@ pub type App {
   // view.show carries this rule on to the keys, which could replace the whole App.
   claim every method { @hearing.continues(old @hearing) }
 
-pub fn App.new(number: CaseNumber) -> App { App { hearing: Hearing(Case(number)), book: Book() } }
+// Opens a case where the book left off.
+pub fn App.new(number: CaseNumber, take book: Book) -> App {
+  hearing = Hearing(Case(number), book.verdicts(number))
+  page: Page = if hearing.is_over() {
+    :summary
+  } else if book.entries.has(number) {
+    :worksheet
+  } else {
+    :briefing
+  }
+
+  App { hearing, book, page }
+}
 
 pub fn App.turn_to(edit self, take page: Page) {
   proved require page is not :summary or @hearing.is_over()

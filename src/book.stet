@@ -30,6 +30,10 @@ pub fn Book.rulings(self, number: CaseNumber) -> List<Ruling> {
   if @entries.get(number) is some(entry) { entry.rulings } else { [] }
 }
 
+pub fn Book.verdicts(self, number: CaseNumber) -> List<Verdict> {
+  @rulings(number).map(ruling => ruling.verdict)
+}
+
 // The sheet of a note that the player has reached.
 pub fn Book.sheet(self, number: CaseNumber, at: Size) -> List<Habit> {
   entry = @entries.get(number) else return []
@@ -66,3 +70,9 @@ pub fn Book.add_ruling(
 pub fn Book.numbers(self) -> List<CaseNumber> {
   @entries.keys().sorted_by(number => -@entries[number].last_change)
 }
+
+pub fn Book.last_unfinished(self) -> CaseNumber? {
+  @numbers().first_where(number => @rulings(number).size < note_count)
+}
+
+pub fn Book.random_number(self) -> CaseNumber { casefile.random_number(@entries.keys()) }

@@ -34,3 +34,54 @@ test "a row or a verdict brings its case to the front" {
   book.add_ruling(3, "", :too_thin, :too_cautious, [])
   expect book.numbers() == [3, 5, 9]
 }
+
+test "an unfinished case reopens on the sheet of its first note without a verdict" {
+  (played, onward) = each(("/till\r", "w"), ("vt", "n"), ("/till\rvtn/perhaps\rp1", "n"))
+  var player = Player(12)
+  _ = player.press(played)
+  var again = Player(12, book: player.app.book)
+  expect again.press("") == player.press(onward)
+  for keys in ["p", "1", "2", "3", "4", "n"] { expect again.press(keys) == player.press(keys) }
+
+  expect again.app.book == player.app.book
+}
+
+test "a finished case reopens on its summary, and can't be played again" {
+  var player = Player(2)
+  summary = player.press("vtn".repeat(8))
+  var again = Player(2, book: player.app.book)
+  expect again.press("") == summary
+  for _ in 0..8 { expect again.press("pv") == player.press("p") }
+
+  expect again.app.book == player.app.book
+}
+
+test "a case that isn't in the book opens on the rules, and a new case keeps the book" {
+  var player = Player(2)
+  expect player.press("vtn".repeat(8) + "ny").contains("The margin is 2 points.")
+  expect player.app.book.verdicts(2).size == 8
+  var other = Player(12, book: player.app.book), fresh = Player(12)
+  expect other.press("") == fresh.press("")
+}
+
+test "the case to go on with is the unfinished one that changed last" {
+  var book = Book()
+  expect book.last_unfinished() is none
+  for number in [5, 3, 9] { book.add_row(number, "", :till) }
+  for number in [9, 3, 5] {
+    for _ in 0..8 {
+      expect book.last_unfinished() == number
+      book.add_ruling(number, "", :too_thin, :too_cautious, [])
+    }
+  }
+
+  expect book.last_unfinished() is none
+}
+
+test "a random case passes over those in the book" {
+  var book = Book()
+  for number in [4, 1, 2, 99_999] { book.add_row(number, "", :till) }
+  (drawn, number) = each((0, 3), (1, 5), (2, 6), (99_994, 99_998))
+  Random.below.answer_next(drawn)
+  expect book.random_number() == number
+}

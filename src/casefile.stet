@@ -11,7 +11,17 @@ import ./patterns { note_demands, note_details, note_openings }
 pub type CaseNumber = Int where it >= 1
 
 // Any number makes a case, but a short one is easier to pass on to a friend.
-pub fn random_number() -> CaseNumber { 1 + Random.below(99_999) }
+const short_numbers = 99_999
+
+// Draws evenly from the short numbers that aren't taken, or a longer one if none is left.
+pub fn random_number(taken: [CaseNumber]) -> CaseNumber {
+  var number: CaseNumber = 1 + Random.below(max(short_numbers - taken.size, 1))
+  for other in taken.sorted() {
+    if other <= number { number += 1 }
+  }
+
+  number
+}
 
 pub const note_count = 8
 

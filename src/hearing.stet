@@ -94,7 +94,12 @@ pub spec fn Hearing.continues(self, earlier: Hearing) -> Bool {
     and @verdicts[..earlier.verdicts.size] == earlier.verdicts
 }
 
-pub fn Hearing.new(take case: Case) -> Hearing { Hearing { case } }
+// Begins at the first note that has no verdict, or at the last if they all have.
+pub fn Hearing.new(take case: Case, take verdicts: List<Verdict> = []) -> Hearing {
+  require verdicts.size <= note_count
+
+  Hearing { case, at: min(verdicts.size, note_count - 1), verdicts }
+}
 
 pub fn Hearing.case_number(self) -> CaseNumber { @case.number }
 

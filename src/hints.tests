@@ -8,6 +8,7 @@ import sim
 import extra/term_ui as ui
 import extra/tui { Event, Run }
 import ./app { App, app_for }
+import ./book { Book }
 import ./casefile { Case, CaseNumber, note_count, with_leanings }
 import ./evidence { margin }
 import ./habits { Form, Habit, Seat, writer_count }
@@ -147,7 +148,8 @@ test "in case 12, the verdict prompt is the same on thin notes and clear ones" {
   case = Case(12)
   expect case.notes[..3].map(note => note.evidence.finding()) == [none, none, 3]
 
-  var world = World { app: App(12), session: ui.Session.new((80, 24)) }, prompts = List<Line>()
+  var world = World { app: App(12, Book()), session: ui.Session.new((80, 24)) }
+  var prompts = List<Line>()
   for _ in case.notes {
     world.session.send_keys("v")
     prompts.push_unique(world.screen()[23])

@@ -5,6 +5,7 @@ import screen_io { ScreenIo }
 import terminal
 import extra/term_ui as ui
 import ./app { App }
+import ./book { Book }
 import ./casefile { CaseNumber }
 import ./view
 
@@ -37,7 +38,8 @@ fn run_on_screen(edit app: App) -> ui.Ending {
 
 fn main() -> u8 {
   options = cli.read<Options>("whowrote") catch e { return cli.report(e) }
-  var app = App(options.case else casefile.random_number())
+  book = Book()
+  var app = App(options.case else book.last_unfinished() else book.random_number(), book)
   ending = run_on_screen(edit app) catch e {
     return io.report(1, "whowrote: can't use the terminal: {e}")
   }

@@ -3,6 +3,7 @@
 // the game's own way of splitting or counting words.
 import extra/term_ui as ui
 import ./app { App }
+import ./book { Book }
 import ./casefile { CaseNumber }
 import ./view
 
@@ -66,7 +67,7 @@ fn check_counts(screen: [Text], texts: [Text]) -> List<Text> {
 }
 
 test "reading the screen is enough for full credit, and every count on it is right" {
-  var desk = Desk { app: App(each(1..=25)), session: ui.Session.new((each(72, 100), 70)) }
+  var desk = Desk { app: App(each(1..=25), Book()), session: ui.Session.new((each(72, 100), 70)) }
   letters = ["1", "2", "3", "4"].map(key => read_letters(desk.press(key)))
   for _ in 0..8 {
     expect ["1", "2", "3", "4"].map(key => read_letters(desk.press(key))) == letters
@@ -169,7 +170,7 @@ test "in any case, the tally ticks the clues that score, and names those that de
   verdicts: [VerdictKey; 8],
 ) {
   set_time_limit(120s)
-  var desk = Desk { app: App(number), session: ui.Session.new((72, 70)) }
+  var desk = Desk { app: App(number, Book()), session: ui.Session.new((72, 70)) }
   letters = ["1", "2", "3", "4"].map(key => leanings(read_letters(desk.press(key))))
   tabs = desk.press("").first_where(line => line.ends_with("? rules")) else panic("no tabs")
   ["1", a, "2", b, "3", c, "4", d, ..] = tabs.words().list() else panic("no names in {tabs}")
@@ -187,7 +188,7 @@ test "in any case, the tally ticks the clues that score, and names those that de
 
 test "lining up any word of a note gives its true counts, whether or not it's a habit" {
   // The screen is tall enough to list every "the" without a scrollbar.
-  var desk = Desk { app: App(each(1..=6)), session: ui.Session.new((72, 150)) }
+  var desk = Desk { app: App(each(1..=6), Book()), session: ui.Session.new((72, 150)) }
   var texts: List<Text> = [read_note(desk.press(""))]
   texts += ["1", "2", "3", "4"].map(key => read_letters(desk.press(key)))
   for spelling in texts[0].words() {
@@ -225,7 +226,7 @@ test "in any case, the summary counts each habit that a writer's letters lean ag
   number: CaseNumber,
 ) {
   set_time_limit(120s)
-  var desk = Desk { app: App(number), session: ui.Session.new((72, 70)) }
+  var desk = Desk { app: App(number, Book()), session: ui.Session.new((72, 70)) }
   letters = ["1", "2", "3", "4"].map(key => read_letters(desk.press(key)))
   screen = desk.press("vtn".repeat(8)).filter(line => not line.is_empty())
   entries = screen[..screen.size - 1].split_where(line => line.contains(", known for ")).list()

@@ -187,7 +187,7 @@ fn new_case_prompt(edit app: App) {
 
   // The page would still scroll, as it does under the other prompts.
   ui.intercept_keys(event => event is :key(:char('j') | :char('k') | :page_up | :page_down, _))
-  if ui.is_pressed(:char('y')) { app = App(casefile.random_number()) }
+  if ui.is_pressed(:char('y')) { app = App(app.book.random_number(), app.book) }
   if ui.is_pressed(:escape) or ui.is_pressed(:char('n')) { app.close_prompt() }
 }
 

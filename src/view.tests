@@ -1,4 +1,5 @@
 // A Session runs the view with no terminal.
+import ./book { Book }
 import ./casefile { Case, CaseNumber }
 import ./habits { Habit }
 import ./hearing { whole_case }
@@ -13,8 +14,8 @@ const escape = "\x1b"
 
 pub type Player { pub app: App, pub session: ui.Session }
 
-pub fn Player.new(number: CaseNumber, size: (Int, Int) = (80, 24)) -> Player {
-  Player { app: App(number), session: ui.Session.new(size) }
+pub fn Player.new(number: CaseNumber, size: (Int, Int) = (80, 24), book: Book = Book()) -> Player {
+  Player { app: App(number, book), session: ui.Session.new(size) }
 }
 
 fn Player.frame(edit self) -> tui.Frame {
