@@ -12,13 +12,15 @@ pub type Page = briefing | letters(Seat) | line_up(word: Text) | worksheet | sum
 // A question on the bottom line, which takes the keys until it's answered.
 pub type Prompt = find | verdict | quit | new_case
 
-// `cursor` is the position of a token in the note.
+// `cursor` is the position of a token in the note. `casebook_row` is the row that's chosen in the
+// casebook, if that's open. It covers the case, which stays as it was.
 pub type App {
   pub readonly hearing: Hearing,
   pub readonly book: Book,
   pub readonly page: Page = :briefing,
   pub readonly cursor: Size = 0,
   pub readonly prompt: Prompt? = none,
+  pub readonly casebook_row: Size? = none,
   pub typed: Text = "",
 }
   // The summary gives the writers' real habits away, so it waits for the last verdict.
@@ -57,6 +59,10 @@ pub fn App.ask(edit self, prompt: Prompt) {
 }
 
 pub fn App.close_prompt(edit self) { @prompt = none }
+
+pub fn App.show_casebook_at(edit self, row: Size) { @casebook_row = row }
+
+pub fn App.close_casebook(edit self) { @casebook_row = none }
 
 // The cursor skips the marks that everyone uses alike.
 fn is_stop(token: Token) -> Bool { token.word != "." and token.word != "," }

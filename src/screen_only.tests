@@ -172,7 +172,7 @@ test "in any case, the tally ticks the clues that score, and names those that de
   set_time_limit(120s)
   var desk = Desk { app: App(number, Book()), session: ui.Session.new((72, 70)) }
   letters = ["1", "2", "3", "4"].map(key => leanings(read_letters(desk.press(key))))
-  tabs = desk.press("").first_where(line => line.ends_with("? rules")) else panic("no tabs")
+  tabs = desk.press("").first_where(line => line.ends_with("? rules  b book")) else panic("no tabs")
   ["1", a, "2", b, "3", c, "4", d, ..] = tabs.words().list() else panic("no names in {tabs}")
   for verdict in verdicts {
     tally = desk.press(["v1", "v2", "v3", "v4", "vt"][verdict])

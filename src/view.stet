@@ -2,7 +2,8 @@
 import extra/term_ui as ui
 import extra/tui { Style }
 import ./app { App, Page }
-import ./casefile { note_count }
+import ./casebook
+import ./casefile { CaseNumber, note_count }
 import ./hearing
 import ./layout { Line, bold, dim, run }
 import ./line_up
@@ -47,7 +48,10 @@ pub fn show(edit app: App) {
     } else {
       used = min(columns, max_columns)
       ui.row(height: :fill, padding: ((columns - used) / 2, 0), () => {
-        ui.column(width: :fixed(used), () => desk(edit app, used - frame_columns))
+        ui.column(width: :fixed(used), () => match app.casebook_row {
+          none => desk(edit app, used - frame_columns)
+          some(row) => casebook_page(edit app, row, used - frame_columns)
+        })
       })
     }
   })
@@ -74,6 +78,36 @@ fn desk(edit app: App, width: Size) {
     some(:find) => find_prompt(edit app)
     some(:new_case) => new_case_prompt(edit app)
   }
+}
+
+fn casebook_page(edit app: App, row: Size, width: Size) {
+  // A page that isn't drawn forgets how far it was scrolled.
+  ui.column(height: :fixed(0), () => current_page(app, width))
+  ignore_scroll_keys()
+
+  ui.row(padding: (1, 0), () => draw([run("Casebook", bold)]))
+  for line in casebook.heading(app.book) { draw([run("  ")] + line) }
+
+  numbers = app.book.numbers()
+  digits = "{numbers.max() else 1}".size
+  chosen = ui.list("cases", numbers.size + 1, row, at => {
+    if at == 0 {
+      draw([run("  New case")])
+    } else {
+      draw([run("  ")] + casebook.row(app.book, numbers[at - 1], digits))
+    }
+  })
+
+  app.show_casebook_at(chosen)
+  casebook_commands(edit app, if chosen == 0 { none } else { numbers[chosen - 1] })
+}
+
+// `chosen` is none for "New case".
+fn casebook_commands(edit app: App, chosen: CaseNumber?) {
+  key_hints([("↑↓", "choose"), ("Enter", "open"), ("b Esc", "back"), ("q", "quit")])
+  if ui.is_pressed(:enter) { app = App(chosen else app.book.random_number(), app.book) }
+  if ui.is_pressed(:char('b')) or ui.is_pressed(:escape) { app.close_casebook() }
+  quit_key(edit app)
 }
 
 fn draw(line: Line) { ui.styled_text(line, wraps: false) }
@@ -109,6 +143,7 @@ fn tab_bar(app: App) {
   sheet = if app.hearing.verdict() is none { "Sheet" } else { "Tally" }
   tabs.push(run(" w {sheet} ", Style { reverse: app.page is :worksheet }))
   tabs.push(run(" ? Rules ", Style { reverse: app.page is :briefing }))
+  tabs.push(run(" b Book "))
   draw(tabs)
 }
 
@@ -137,6 +172,10 @@ fn current_page(app: App, width: Size) {
   ui.scroll_list(name, lines.size, takes_focus: false, at => draw([run("  ")] + lines[at]))
   if ui.is_pressed(:char('j')) { ui.scroll_by(name, 3) }
   if ui.is_pressed(:char('k')) { ui.scroll_by(name, -3) }
+}
+
+fn ignore_scroll_keys() {
+  ui.intercept_keys(event => event is :key(:char('j') | :char('k') | :page_up | :page_down, _))
 }
 
 fn key_hints(hints: [(Str, Str)]) {
@@ -186,7 +225,7 @@ fn new_case_prompt(edit app: App) {
   key_hints([("Start a new case?", ""), ("y", "start"), ("Esc", "back")])
 
   // The page would still scroll, as it does under the other prompts.
-  ui.intercept_keys(event => event is :key(:char('j') | :char('k') | :page_up | :page_down, _))
+  ignore_scroll_keys()
   if ui.is_pressed(:char('y')) { app = App(app.book.random_number(), app.book) }
   if ui.is_pressed(:escape) or ui.is_pressed(:char('n')) { app.close_prompt() }
 }
@@ -234,5 +273,6 @@ fn commands(edit app: App, width: Size) {
   if ui.is_pressed(:char('/')) { app.start_finding() }
   if ui.is_pressed(:char('w')) { app.turn_to(:worksheet) }
   if ui.is_pressed(:char('?')) { app.turn_to(:briefing) }
+  if ui.is_pressed(:char('b')) { app.show_casebook_at(0) }
   quit_key(edit app)
 }

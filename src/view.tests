@@ -4,13 +4,13 @@ import ./casefile { Case, CaseNumber }
 import ./habits { Habit }
 import ./hearing { whole_case }
 
-const up = "\x1b[A"
-const down = "\x1b[B"
-const right = "\x1b[C"
-const left = "\x1b[D"
-const page_up = "\x1b[5~"
-const page_down = "\x1b[6~"
-const escape = "\x1b"
+pub const up = "\x1b[A"
+pub const down = "\x1b[B"
+pub const right = "\x1b[C"
+pub const left = "\x1b[D"
+pub const page_up = "\x1b[5~"
+pub const page_down = "\x1b[6~"
+pub const escape = "\x1b"
 
 pub type Player { pub app: App, pub session: ui.Session }
 

@@ -1,0 +1,119 @@
+import ./view { Player, down, escape, left, page_down, page_up, prose, right, up }
+
+// The page's lines, without its title, its key hints or blank lines.
+pub fn contents(screen: Str) -> List<Text> {
+  lines = screen.lines().map(line => prose(line)).filter(line => not line.is_empty())
+  copy lines[1..lines.size - 1]
+}
+
+// Three verdicts into case 12.
+fn first_sitting() -> Player {
+  var player = Player(12, (72, 18))
+  _ = player.press("/till\rvtn/perhaps\rv1nv3")
+  player
+}
+
+// And then on the summary of case 2.
+fn second_sitting() -> Player {
+  var player = Player(2, (72, 18), first_sitting().app.book)
+  _ = player.press("vtn".repeat(8))
+  player
+}
+
+test "a new book has New case, no other rows and no habits" {
+  var player = Player(1, (72, 18))
+  expect contents(player.press("3/zebra\rb")) == [
+    "Verdicts",
+    "0 well named, 0 rightly declined",
+    "0 lucky guesses, 0 too cautious, 0 wrongly accused",
+    "New case",
+  ]
+}
+
+test "habits that tie are in the summary's order, and only three are listed" {
+  var player = first_sitting()
+  expect contents(player.press("b"))[4..] == [
+    "while vs whilst: missed 2 of 2",
+    "among vs amongst: missed 2 of 2",
+    "on vs upon: missed 2 of 2",
+    "New case",
+    "Case 12 The Paste Tiara 3 of 8 Credit 13",
+  ]
+}
+
+test "the figures cover every case, and the last changed is listed first" {
+  var player = second_sitting()
+  expect contents(player.press("b")) == [
+    "Verdicts",
+    "0 well named, 3 rightly declined",
+    "1 lucky guess, 6 too cautious, 1 wrongly accused",
+    "Habits to look out for",
+    "while vs whilst: missed 8 of 8",
+    "among vs amongst: missed 7 of 7",
+    "perhaps vs maybe: missed 6 of 7",
+    "New case",
+    "Case 2 The Regatta Cup 8 of 8 Credit 38",
+    "Case 12 The Paste Tiara 3 of 8 Credit 13",
+  ]
+}
+
+test "Enter opens the chosen case, which doesn't change the casebook" {
+  var player = second_sitting()
+  page = player.press("b")
+  screen = player.press(down + down + down + "\r")
+  expect screen.contains("case 12 ") and screen.contains("(4 of 8)")
+  summary = player.press("b" + down + down + up + "\r")
+  expect summary.contains("Case closed: 38 of 80.")
+  tally = player.press("p")
+  expect tally.contains("(8 of 8)") and tally.contains("Too cautious, +3")
+  expect player.press("n") == summary and player.press("b") == page
+
+  expect player.press(up + "\r").contains("(1 of 8)")
+  expect player.app.hearing.case_number() is not 2 | 12
+  expect player.press("b") == page
+}
+
+test "b or Esc goes back to the same note, page, cursor and scroll" {
+  var player = first_sitting()
+  before = player.press(each("1jj", "pp{right}j", "n/the\r" + page_down, "nvt".repeat(5) + "njj"))
+  expect player.press("b" + down + "jk" + page_down).contains("Casebook")
+  expect player.press(each("b", escape)) == before
+}
+
+test "b doesn't open the casebook from a prompt" {
+  var player = Player(2)
+  expect not player.press(each("v", "/", "vtn".repeat(8) + "n") + "b").contains("Casebook")
+}
+
+test "the keys that play a case do nothing in the casebook" {
+  var player = first_sitting()
+  page = player.press(each("", "n") + "b" + each("", down))
+  before = player.app
+  var keys: List<Text> = ["\t", left, right, page_up, page_down]
+  for char in ' '..='~' {
+    if char is not 'b' | 'q' { keys.push("{Char(char)}") }
+  }
+
+  for key in keys { expect player.press(key) == page and player.app == before }
+}
+
+test "the chosen row stays in view, and the longest fits the smallest screen" {
+  var book = Book()
+  book.add_row(Int.max_value(), "The Golden Trowel", :till)
+  for number in reverse 1..30 {
+    book.add_ruling(number, "", :too_thin, :too_cautious, [:till, :upon, :gray])
+  }
+
+  var player = Player(40, (72, 18), book)
+  top = player.press("b")
+  for number in 1..30 { expect player.press(down).contains("Case {number} ") }
+
+  expect player.press(down).contains("Case {Int.max_value()}  The Golden Trowel  0 of 8  Credit 0")
+  expect player.press(up.repeat(30)) == top and top.trim_end().ends_with("q quit")
+}
+
+test "the smallest screen shows the key b, whoever the writers are" (number: CaseNumber) {
+  set_time_limit(120s)
+  var player = Player(number, (72, 18))
+  expect player.press("").contains("? Rules  b Book")
+}

@@ -1,0 +1,40 @@
+// Adds up the book. Only notes with verdicts count, so no figure gives an answer away.
+import ./book { Book, Entry }
+import ./habits { Habit }
+import ./hearing { Outcome }
+
+const listed_misses = 3
+
+pub fn credit(entry: Entry) -> Int { entry.rulings.sum(ruling => ruling.outcome.credit) }
+
+pub fn verdict_count(book: Book, outcome: Outcome) -> Int {
+  var count = 0
+  for _, entry in book.entries {
+    count += entry.rulings.count(ruling => ruling.outcome == outcome)
+  }
+
+  count
+}
+
+// `met` is how many tallies list a small habit, and `missed` how many of those star it.
+pub data Miss { habit: Habit, missed: Int, met: Int }
+
+fn count_misses(book: Book, habit: Habit) -> Miss {
+  var missed = 0, met = 0
+  for _, entry in book.entries {
+    met += entry.rulings.count(ruling => ruling.small_habits.has(habit))
+    missed += entry.rulings.count(
+      ruling => ruling.small_habits.has(habit) and not ruling.sheet.has(habit)
+    )
+  }
+
+  Miss { habit, missed, met }
+}
+
+// The sort is stable, so ties stay in the order that the summary has.
+pub fn most_missed(book: Book) -> List<Miss> {
+  misses = Habit.all.map(habit => count_misses(book, habit)).filter(miss => miss.missed > 0)
+  var ranked = misses.sorted_by(miss => -miss.missed)
+  ranked.truncate(listed_misses)
+  ranked
+}
