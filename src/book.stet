@@ -1,4 +1,5 @@
 // The player's work on every case. It's only ever added to.
+import bytes { Bytes }
 import ./casefile { CaseNumber, note_count }
 import ./habits { Habit }
 import ./hearing { Outcome, Verdict }
@@ -23,6 +24,8 @@ pub data Entry {
 } where rulings.size <= note_count
 
 pub type Book { pub readonly entries: Map<CaseNumber, Entry>, change_count: Size }
+
+pub Book is Bytes { is_saved = true }
 
 pub fn Book.new() -> Book { Book { entries: Map(), change_count: 0 } }
 

@@ -1,0 +1,46 @@
+import system { FakeDisk }
+
+with Fs, Disk, FileInfo, FileControl = FakeDisk.new()
+
+fn sample() -> Book {
+  var book = Book()
+  book.add_row(12, "The Paste Tiara", :till)
+  book.add_ruling(12, "The Paste Tiara", :name(2), :wrongly_accused, [:till, :upon])
+  book.add_row(Int.max_value(), "The Comet Medal", :thru)
+  book
+}
+
+test "a book reads back as it was written" {
+  Fs.files["book"] = encode(sample())
+  expect load("book") == sample()
+}
+
+test "a missing or empty book is a new one" {
+  Fs.files["empty"] = []
+  expect load("empty") == Book() and load("missing") == Book() and load("no/folder") == Book()
+}
+
+test "another file isn't a casebook" {
+  Fs.files["book"] = copy each("hello", "\n", first_line, "hello ".repeat(99)).bytes
+  expect load("book") fails NotACasebook {}
+}
+
+test "nor is a book that's cut short, or has a byte changed" {
+  whole = encode(sample())
+  for at in 0..whole.size {
+    Fs.files["changed"] = whole[..at] + [whole[at] ^ 1] + whole[at + 1..]
+    expect load("changed") fails NotACasebook {}
+  }
+
+  for size in 1..whole.size {
+    Fs.files["cut"] = copy whole[..size]
+    expect load("cut") fails NotACasebook {}
+  }
+}
+
+test "a book that can't be read isn't taken for a new one" {
+  Fs.files["folder/book"] = encode(sample())
+  Fs.denied = ["folder/book"]
+  expect load("folder/book") fails io.Error { reason: :denied, .. }
+  expect load("folder") fails io.Error { .. }
+}
