@@ -3,6 +3,8 @@ stet 55 sha384:26ddffcae810c9e652173bd82c143449b901fbec22662ef3d37be99e9c436ea6b
 // All that this program may access. If its code needs more, stet check says what to add.
 limits src/main.stet
   may run nothing
+  may edit $--book, $HOME/.local/share/whowrote
+  only src/book_file may use files
 
   // A Case knows who wrote each note. App hands it straight to a Hearing, which keeps that private.
   only src/app may use src/casefile.Case.new

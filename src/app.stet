@@ -5,6 +5,7 @@ import ./document { Document, Token }
 import ./habits { Habit, Seat }
 import ./hearing { Hearing, Verdict }
 import ./layout
+import ./shelf { Shelf }
 
 // What's shown below the note. After a verdict, the worksheet becomes the tally.
 pub type Page = briefing | letters(Seat) | line_up(word: Text) | worksheet | summary
@@ -17,6 +18,7 @@ pub type Prompt = find | verdict | quit | new_case
 pub type App {
   pub readonly hearing: Hearing,
   pub readonly book: Book,
+  pub readonly is_saved: Bool = true,
   pub readonly page: Page = :briefing,
   pub readonly cursor: Size = 0,
   pub readonly prompt: Prompt? = none,
@@ -33,7 +35,7 @@ pub type App {
   claim every method { @hearing.continues(old @hearing) }
 
 // Opens a case where the book left off.
-pub fn App.new(number: CaseNumber, take book: Book) -> App {
+pub fn App.new(number: CaseNumber, take book: Book, is_saved: Bool = true) -> App {
   hearing = Hearing(Case(number), book.verdicts(number))
   page: Page = if hearing.is_over() {
     :summary
@@ -43,7 +45,7 @@ pub fn App.new(number: CaseNumber, take book: Book) -> App {
     :briefing
   }
 
-  App { hearing, book, page }
+  App { hearing, book, is_saved, page }
 }
 
 pub fn App.turn_to(edit self, take page: Page) {
@@ -92,12 +94,16 @@ pub fn App.cursor_down(edit self, rows: Int, width: Size) {
 // The note's habits that the player lined up before its verdict.
 pub fn App.spotted(self) -> List<Habit> { @book.sheet(@hearing.case_number(), @hearing.at) }
 
+// This saves the whole book, so it makes up for any earlier save that failed.
+fn App.save(edit self) { @is_saved = Shelf.save(@book) is :saved }
+
 fn App.line_up(edit self, word: Str) {
   @turn_to(:line_up(word))
   if @hearing.verdict() is not none { return }
   habit = Habit.of_word(word) else return
   if @hearing.evidence().clues.any(clue => clue.habit == habit) and not @spotted().has(habit) {
     @book.add_row(@hearing.case_number(), @hearing.affair().title, habit)
+    @save()
   }
 }
 
@@ -128,6 +134,7 @@ pub fn App.give(edit self, verdict: Verdict) {
   small_habits =
     @hearing.evidence().clues.map(clue => clue.habit).filter(habit => habit.kind is :small)
   @book.add_ruling(@hearing.case_number(), @hearing.affair().title, verdict, outcome, small_habits)
+  @save()
   (@prompt, @page) = (none, :worksheet)
 }
 
@@ -144,9 +151,4 @@ pub fn App.look_back(edit self) {
   }
 
   (@prompt, @page, @cursor) = (none, :worksheet, 0)
-}
-
-// Nothing is saved, so quitting partway through a case loses work.
-pub fn App.has_work_to_lose(self) -> Bool {
-  not @hearing.is_over() and not (@hearing.verdicts.is_empty() and @spotted().is_empty())
 }

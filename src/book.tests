@@ -1,4 +1,7 @@
+import ./shelf { FakeShelf, Shelf }
 import ./view { Player }
+
+with Shelf = FakeShelf {}
 
 test "a case enters the book with its first row or its first verdict, and by nothing else" {
   (keys, is_entered) = each(("/till\r", true), ("vt", true), ("1/zebra\rw?v", false))

@@ -5,6 +5,7 @@ import crc
 import file_details
 import io
 import ./book { Book }
+import ./shelf { Shelf }
 
 const first_line = "Who Wrote This Note casebook\n"
 
@@ -23,7 +24,7 @@ fn decode(contents: [u8]) -> Book? {
   if checksum == crc.crc32(0, body) { bytes.try_decode<Book>(body) } else { none }
 }
 
-pub fn load(path: Path) -> Book {
+fn load(path: Path) -> Book {
   file = file_details.open_regular_file(path) catch io.Error { reason: :missing, .. } {
     return Book()
   }
@@ -33,4 +34,23 @@ pub fn load(path: Path) -> Book {
   // Some other file may be too large to read whole.
   if file.read_exact(0, first_line.size) != copy first_line.bytes { fail NotACasebook {} }
   decode(file.read_all()) else fail NotACasebook {}
+}
+
+pub type BookFile { path: Path, folder: Path }
+
+// `folder` is the one that `path` is in.
+pub fn open(path: Path, folder: Path) -> (BookFile, Book) {
+  (BookFile { path, folder }, load(path))
+}
+
+fn BookFile.write(self, book: Book) {
+  io.make_folders(@folder)
+  io.save(@path, encode(book))
+}
+
+pub BookFile is Shelf {
+  fn save(self, book: Book) -> Shelf.save {
+    @write(book) catch _ { return :failed }
+    :saved
+  }
 }

@@ -1,4 +1,7 @@
+import ./shelf { FakeShelf, Shelf }
 import ./view { Player, down, escape, left, page_down, page_up, prose, right, up }
+
+with Shelf = FakeShelf {}
 
 // The page's lines, without its title, its key hints or blank lines.
 pub fn contents(screen: Str) -> List<Text> {

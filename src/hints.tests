@@ -13,7 +13,10 @@ import ./casefile { Case, CaseNumber, note_count, with_leanings }
 import ./evidence { margin }
 import ./habits { Form, Habit, Seat, writer_count }
 import ./layout { Line }
+import ./shelf { FakeShelf, Shelf }
 import ./view
+
+with Shelf = FakeShelf {}
 
 type Position = Int where 0 <= it < note_count
 type Choices = List<u8> where it.size <= 30
@@ -86,6 +89,7 @@ fn Triplets.send_event(edit self, event: Event) {
 
 test "no page or prompt tells whether a note is thin, or who leads, until its verdict" {
   set_time_limit(120s)
+  Shelf.is_broken = true  // so that q asks first
   (case, position) = (Case(12), each(0, note_count - 1))
   (leader, lead) = (each(0..writer_count), each(1..=3))
 
@@ -110,7 +114,7 @@ test "no page or prompt tells whether a note is thin, or who leads, until its ve
     for keys in ["/{habit.usual}\r", "w"] { expect triplets.hints_after(keys) == [] }
   }
 
-  for keys in ["?", "1", "2", "3", "4", "/", escape, "q", escape, "v"] {
+  for keys in ["?", "1", "2", "3", "4", "/", escape, "b", "b", "q", escape, "v"] {
     expect triplets.hints_after(keys) == []
   }
 
@@ -126,8 +130,10 @@ test "no keys bring out such a hint, in any case or on any screen" (
   number: CaseNumber,
   position: Position,
   choices: Choices,
+  saving_fails: Bool,
 ) {
   set_time_limit(120s)
+  Shelf.is_broken = saving_fails
   size = sim.one_of([(60, 12), (72, 18), (80, 24), (120, 60)])
 
   // As parameters, the leanings would be drawn nearly all alike, and then nobody would lead.
@@ -139,7 +145,11 @@ test "no keys bring out such a hint, in any case or on any screen" (
 
     events = triplets.real().session.active_events()
     expect triplets.worlds.all(world => world.session.active_events() == events)
-    triplets.send_event(events[choice % events.size])
+    event = events[choice % events.size]
+
+    // That would leave the altered case.
+    if event is :key(:enter, _) and triplets.real().app.casebook_row is not none { continue }
+    triplets.send_event(event)
     expect triplets.hints() == []
   }
 }

@@ -1,5 +1,8 @@
 // Going back to an earlier note with p, and forward again with n.
+import ./shelf { FakeShelf, Shelf }
 import ./view { Player, prose }
+
+with Shelf = FakeShelf {}
 
 // The label of each row of counts above a tally's points, with its star if it has one.
 pub fn labels(screen: Str) -> List<Text> {

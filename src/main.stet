@@ -2,19 +2,22 @@
 import cli
 import io
 import screen_io { ScreenIo }
+import settings
 import terminal
 import extra/term_ui as ui
 import ./app { App }
-import ./book { Book }
+import ./book_file
 import ./casefile { CaseNumber }
+import ./shelf { Shelf }
 import ./view
 
 // Work out who wrote each disputed note, as a court's language consultant.
 data Options {
-  case: CaseNumber?,  // play this case, and not a random one
+  case: CaseNumber?,  // open this case, and not the last unfinished one
+  book: cli.File?,    // keep the casebook here, and not in ~/.local/share/whowrote/casebook
 }
 
-Options is cli.Cli { case as "--case NUMBER" }
+Options is cli.Cli { case as "--case NUMBER", book as "--book PATH" }
 
 // How long the program has to finish after a signal such as SIGTERM.
 const time_to_stop = 5s
@@ -36,11 +39,28 @@ fn run_on_screen(edit app: App) -> ui.Ending {
   ending
 }
 
+// Returns the book's path, and the folder that it's in.
+fn book_place(book: cli.File?) -> (Path, Path) {
+  if book is some(file) { return (file.path(), "{file.setting().parent_folder()}") }
+  folder = settings.path("HOME/.local/share/whowrote")
+    else fail settings.invalid("HOME", "it isn't set, so say where the casebook is with --book")
+  ("{folder}/casebook", folder)
+}
+
 fn main() -> u8 {
   options = cli.read<Options>("whowrote") catch e { return cli.report(e) }
-  book = Book()
+  (path, folder) = book_place(options.book) catch e { return io.report(1, "whowrote: {e}") }
+  (file, book) = book_file.open(path, folder) catch e {
+    io.print_error(match e {
+      book_file.NotACasebook(_) => "whowrote: {path.display()} isn't a casebook"
+      io.Error(reason) => "whowrote: can't read the casebook {reason.unquoted()}"
+    })
+
+    return 1
+  }
+
   var app = App(options.case else book.last_unfinished() else book.random_number(), book)
-  ending = run_on_screen(edit app) catch e {
+  ending = with Shelf = file { run_on_screen(edit app) } catch e {
     return io.report(1, "whowrote: can't use the terminal: {e}")
   }
 

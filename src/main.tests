@@ -1,9 +1,12 @@
 // These tests run the real main on a fake terminal. Time is simulated, so waiting takes no time.
 import sockets { FakeSignals }
-import system { FakeEnv, FakeLog, FakeStdin, FakeStdout }
+import system { FakeDisk, FakeEnv, FakeLog, FakeStdin, FakeStdout }
 import unix { FakeTerminal }
 
-with Env = FakeEnv.new(),
+const default_book: Path = "/home/jo/.local/share/whowrote/casebook"
+
+with Env = FakeEnv { vars: Map.of_pairs([("HOME", "/home/jo")]) },
+  Fs, Disk, FileInfo, FileControl = FakeDisk.new(),
   Log = FakeLog.new(),
   Signals = FakeSignals.new(),
   Stdin = FakeStdin { input: [], stays_open: true },
@@ -37,13 +40,14 @@ test "it says so if there's no terminal" {
   expect main() == 1 and Log.lines.any(line => line.contains("can't use the terminal"))
 }
 
-test "--case chooses the case, and y confirms abandoning it" {
+test "--case chooses the case, and q quits at once after a verdict" {
   run_as_written()
   Env.arguments = ["--case", "12"]
   Stdin.after(1s, "vt")
   Stdin.after(2s, "q")
-  Stdin.after(3s, "y")
-  expect main() == 0 and Stdout.out.contains("case 12") and Stdout.out.contains("Abandon")
+  Stdin.after(3s, "\x03")
+  expect main() == 0 and Stdout.out.contains("case 12")
+  expect io.exists(default_book)
 }
 
 // tmux holds Esc back for half a second, and then sends it together with the next key.
@@ -53,16 +57,17 @@ test "backing out of a verdict to read a writer's letters doesn't name them" {
   Stdin.after(1s, "v")
   Stdin.after(2s, "\x1b1")
   Stdin.after(3s, "1")
-
-  // After a verdict, q would ask first, and it would take the Ctrl-C to end the program.
   Stdin.after(4s, "q")
-  Stdin.after(5s, "\x03")
   expect main() == 0 and Stdout.out.contains("Letter 1 of 3")
+
+  // A verdict would have been saved.
+  expect not io.exists(default_book)
 }
 
 test "Esc closes every prompt, even if the next key arrives with it" {
   run_as_written()
   Env.arguments = ["--case", "12"]
+  Fs.free_bytes = 0  // so that q asks first
   Stdin.after(1s, each("v", "/", "/till\rq"))
   Stdin.after(2s, "\x1b{each(1..=4)}")
   Stdin.after(3s, "\x03")

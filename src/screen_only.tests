@@ -5,7 +5,10 @@ import extra/term_ui as ui
 import ./app { App }
 import ./book { Book }
 import ./casefile { CaseNumber }
+import ./shelf { FakeShelf, Shelf }
 import ./view
+
+with Shelf = FakeShelf {}
 
 const small_pairs: [(Str, Str)] = [
   ("while", "whilst"),

@@ -5,7 +5,10 @@ import extra/tui { Event, Run }
 import ./app { App, app_for }
 import ./casefile { Case, CaseNumber, note_count, with_other_secrets }
 import ./habits { Habit, Seat, writer_count }
+import ./shelf { FakeShelf, Shelf }
 import ./view
+
+with Shelf = FakeShelf {}
 
 type Secret = author | model | whether_imitation
 type Position = Int where 0 <= it < note_count
@@ -50,6 +53,7 @@ fn Twins.send_event(edit self, event: Event) {
 }
 
 test "no page or prompt depends on a note's author or model, until its verdict" {
+  Shelf.is_broken = true  // so that q asks first
   (case, position) = (Case(12), each(0..note_count))
   note = case.notes[position]
   other_model: Seat = ((note.model else note.author) + 1) % writer_count
@@ -66,7 +70,9 @@ test "no page or prompt depends on a note's author or model, until its verdict" 
   }
 
   for habit in Habit.all { expect twins.look_alike_after("/{habit.usual}\r") }
-  for keys in ["w", "1", "2", "3", "4", "q", escape, "v"] { expect twins.look_alike_after(keys) }
+  for keys in ["w", "1", "2", "3", "4", "b", "b", "q", escape, "v"] {
+    expect twins.look_alike_after(keys)
+  }
 
   expect not twins.look_alike_after("t")
 }
@@ -77,8 +83,10 @@ test "no keys bring out a secret before the verdict, in any case" (
   author: Seat,
   model: Seat?,
   choices: Choices,
+  saving_fails: Bool,
 ) {
   set_time_limit(120s)
+  Shelf.is_broken = saving_fails
   var twins = Twins(Case(number), position, author, model)
   for choice in choices {
     // Any other key here would give the verdict.
@@ -86,7 +94,11 @@ test "no keys bring out a secret before the verdict, in any case" (
 
     events = twins.real.session.active_events()
     expect events == twins.other.session.active_events()
-    twins.send_event(events[choice % events.size])
+    event = events[choice % events.size]
+
+    // That would leave the altered case.
+    if event is :key(:enter, _) and twins.real.app.casebook_row is not none { continue }
+    twins.send_event(event)
     expect twins.look_alike()
   }
 }

@@ -2,7 +2,10 @@
 import ./casefile { Case, CaseNumber, Note }
 import ./cast { Writer }
 import ./hearing { Verdict }
+import ./shelf { FakeShelf, Shelf }
 import ./view { Player, prose }
+
+with Shelf = FakeShelf {}
 
 fn keys_for(verdict: Verdict) -> Text {
   if verdict is :name(seat) { "v{seat + 1}" } else { "vt" }

@@ -58,6 +58,7 @@ pub fn show(edit app: App) {
 }
 
 fn too_small(edit app: App) {
+  save_warning(app)
   if app.prompt == :quit {
     quit_prompt(edit app)
   } else {
@@ -85,7 +86,12 @@ fn casebook_page(edit app: App, row: Size, width: Size) {
   ui.column(height: :fixed(0), () => current_page(app, width))
   ignore_scroll_keys()
 
-  ui.row(padding: (1, 0), () => draw([run("Casebook", bold)]))
+  ui.row(padding: (1, 0), () => {
+    draw([run("Casebook", bold)])
+    ui.spacer()
+    save_warning(app)
+  })
+
   for line in casebook.heading(app.book) { draw([run("  ")] + line) }
 
   numbers = app.book.numbers()
@@ -99,24 +105,38 @@ fn casebook_page(edit app: App, row: Size, width: Size) {
   })
 
   app.show_casebook_at(chosen)
-  casebook_commands(edit app, if chosen == 0 { none } else { numbers[chosen - 1] })
+  if app.prompt == :quit {
+    quit_prompt(edit app)
+  } else {
+    casebook_commands(edit app, if chosen == 0 { none } else { numbers[chosen - 1] })
+  }
 }
 
 // `chosen` is none for "New case".
 fn casebook_commands(edit app: App, chosen: CaseNumber?) {
   key_hints([("↑↓", "choose"), ("Enter", "open"), ("b Esc", "back"), ("q", "quit")])
-  if ui.is_pressed(:enter) { app = App(chosen else app.book.random_number(), app.book) }
+  if ui.is_pressed(:enter) { open_case(edit app, chosen) }
   if ui.is_pressed(:char('b')) or ui.is_pressed(:escape) { app.close_casebook() }
   quit_key(edit app)
 }
 
+// Opens a random case if there's no number.
+fn open_case(edit app: App, number: CaseNumber?) {
+  app = App(number else app.book.random_number(), app.book, app.is_saved)
+}
+
 fn draw(line: Line) { ui.styled_text(line, wraps: false) }
+
+fn save_warning(app: App) {
+  if not app.is_saved { draw([run("Not saved", Style { color: :red, bold: true })]) }
+}
 
 fn title_bar(app: App) {
   ui.row(padding: (1, 0), () => {
     draw([run(app.hearing.affair().title, bold), run("  case {app.hearing.case_number()}", dim)])
     ui.spacer()
-    draw([run("Credit ", dim), run("{app.hearing.credit()}", bold)])
+    save_warning(app)
+    draw([run("  Credit ", dim), run("{app.hearing.credit()}", bold)])
   })
 }
 
@@ -211,12 +231,12 @@ fn verdict_prompt(edit app: App) {
 
 fn quit_key(edit app: App) {
   if ui.is_pressed(:char('q')) {
-    if app.has_work_to_lose() { app.ask(:quit) } else { ui.quit() }
+    if app.is_saved { ui.quit() } else { app.ask(:quit) }
   }
 }
 
 fn quit_prompt(edit app: App) {
-  key_hints([("Abandon this case?", ""), ("y", "quit"), ("Esc", "back")])
+  key_hints([("Quit without saving?", ""), ("y", "quit"), ("Esc", "back")])
   if ui.is_pressed(:char('y')) { ui.quit() }
   if ui.is_pressed(:escape) or ui.is_pressed(:char('n')) { app.close_prompt() }
 }
@@ -226,7 +246,7 @@ fn new_case_prompt(edit app: App) {
 
   // The page would still scroll, as it does under the other prompts.
   ignore_scroll_keys()
-  if ui.is_pressed(:char('y')) { app = App(app.book.random_number(), app.book) }
+  if ui.is_pressed(:char('y')) { open_case(edit app, none) }
   if ui.is_pressed(:escape) or ui.is_pressed(:char('n')) { app.close_prompt() }
 }
 

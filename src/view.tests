@@ -3,6 +3,9 @@ import ./book { Book }
 import ./casefile { Case, CaseNumber }
 import ./habits { Habit }
 import ./hearing { whole_case }
+import ./shelf { FakeShelf, Shelf }
+
+with Shelf = FakeShelf {}
 
 pub const up = "\x1b[A"
 pub const down = "\x1b[B"
@@ -324,29 +327,49 @@ test "the title bar adds up the credit as it's earned" {
   }
 }
 
-test "q asks first if there's work to lose" {
-  var player = Player(5)
-  expect player.press(each("vt", "vtn") + "q").contains("Abandon this case?")
-  expect not player.press("n").contains("Abandon") and player.app.hearing.verdicts.size == 1
+// Keys that make a change, and end on each kind of page.
+fn each_page() -> Text {
+  each("/till\r", "/till\rw", "vt", "vtn", "vt1", "vt?", "vtb", "vtn".repeat(8), "vtb\r")
 }
 
-test "q asks first on a screen that has become too small, too" {
-  var player = Player(5)
-  _ = player.press("vt")
-  player.session.resize((60, 12))
-  expect player.press("q").contains("Abandon this case?") and not player.session.has_quit()
-  expect player.press(escape).contains("Please enlarge") and not player.session.has_quit()
+test "q quits at once if everything is saved" {
+  var player = Player(12)
+  expect not player.press(each_page()).contains("Not saved") and Shelf.book == player.app.book
+  player.session.resize(each((80, 24), (60, 12)))
+  _ = player.press("q")
+  expect player.session.has_quit()
+}
+
+test "after a save fails, every page says so and q asks first, even on a screen that's too small" {
+  Shelf.is_broken = true
+  var player = Player(12)
+  _ = player.press(each_page())
+  player.session.resize(each((72, 18), (60, 12)))
+  page = player.press("")
+  question = player.press("q")
+  expect page.contains("Not saved") and question.contains("Not saved")
+  expect question.contains("Quit without saving?")
+  expect player.press(each("n", escape)) == page and not player.session.has_quit()
   _ = player.press("qy")
   expect player.session.has_quit()
 }
 
-test "q asks if only a worksheet would be lost, and not if nothing would" {
+test "the title bar has room for the warning beside the longest number" {
+  Shelf.is_broken = true
+  number = Int.max_value() - each(0..8)
+  var player = Player(number, (72, 18))
+  screen = prose(player.press("vtn".repeat(8)))
+  expect screen.contains("case {number} Not saved Credit {player.app.hearing.credit()} ")
+}
+
+test "only the next change tries again, and it saves what's outstanding from another case too" {
+  Shelf.is_broken = true
   var player = Player(12)
-  (keys, asks) = each(("/till\r", true), ("1", false), ("vtn".repeat(8), false))
-  _ = player.press(keys)
-  player.session.resize(each((80, 24), (60, 12)))
-  expect player.press("q").contains("Abandon this case?") == asks
-  expect player.session.has_quit() != asks
+  _ = player.press("vt")
+  Shelf.is_broken = false
+  expect player.press("/till\rn/zebra\rb\r").contains("Not saved") and Shelf.book == Book()
+  expect not player.press("vt").contains("Not saved")
+  expect Shelf.book == player.app.book and Shelf.book.verdicts(12) == [:too_thin]
 }
 
 test "no keys change the case, or put the cursor off the note" (choices: List<u8>) {
@@ -357,7 +380,11 @@ test "no keys change the case, or put the cursor off the note" (choices: List<u8
     // From here, y would begin another case.
     if player.app.prompt == :new_case { return }
     events = player.session.active_events()
-    player.session.send_event(events[choice % events.size])
+    event = events[choice % events.size]
+
+    // So would Enter on "New case".
+    if event is :key(:enter, _) and player.app.casebook_row == 0 { continue }
+    player.session.send_event(event)
     _ = player.press("")
     expect player.app.cursor < player.app.hearing.note_text().tokens.size
   }

@@ -23,6 +23,7 @@ fn main() {
     rows: 24,
     columns: 80,
     input_permit: exec.any_input(),
+    settings: [exec.EnvVar { name: "HOME", value: "." }],  // to leave the real casebook alone
   }
 
   :started(child) = exec.start(program, options) else panic("it didn't start")
