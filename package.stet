@@ -3,7 +3,9 @@ stet 55 sha384:26ddffcae810c9e652173bd82c143449b901fbec22662ef3d37be99e9c436ea6b
 // All that this program may access. If its code needs more, stet check says what to add.
 limits src/main.stet
   may run nothing
-  may edit $--book, $HOME/.local/share/whowrote
+
+  // The book's lock is beside it, wherever --book says, and no narrower line can name that.
+  may edit anything
   only src/book_file may use files
 
   // A Case knows who wrote each note. App hands it straight to a Hearing, which keeps that private.

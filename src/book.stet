@@ -43,6 +43,15 @@ pub fn Book.sheet(self, number: CaseNumber, at: Size) -> List<Habit> {
   if entry.rulings.get(at) is some(ruling) { ruling.sheet } else { entry.open_sheet }
 }
 
+// Whether every verdict and row in `earlier` is still here.
+pub fn Book.has_all_of(self, earlier: Book) -> Bool {
+  earlier.entries.all((number, entry) => {
+    judged = entry.rulings.size
+    @rulings(number).first_items(judged) == entry.rulings
+      and entry.open_sheet.all(habit => @sheet(number, judged).has(habit))
+  })
+}
+
 // Adds a row to the sheet of the case's first note without a verdict.
 pub fn Book.add_row(edit self, number: CaseNumber, title: Str, habit: Habit) {
   @change_count += 1

@@ -10,6 +10,7 @@ import ./shelf { Shelf }
 const first_line = "Who Wrote This Note casebook\n"
 
 pub type NotACasebook {}
+pub type InUse {}
 
 pub fn encode(book: Book) -> List<u8> {
   body = bytes.encode(book)
@@ -36,16 +37,55 @@ fn load(path: Path) -> Book {
   decode(file.read_all()) else fail NotACasebook {}
 }
 
+// What's locked is a file beside the book, since a lock on the book itself would end with the next
+// save. It's shared because the view, which saves, runs in a task of its own.
+shared type Lock { held: (io.File, io.Stat)? = none }
+
+fn Lock.is_on(self, stat: io.Stat) -> Bool { @held is some((_, own)) and own.is_same_file(stat) }
+
+fn Lock.keep(edit self, take file: io.File, stat: io.Stat) { @held = (file, stat) }
+
+shared port OwnLock = Lock { is_on, keep }
+default OwnLock = Lock {}
+
 pub type BookFile { path: Path, folder: Path }
 
 // `folder` is the one that `path` is in.
 pub fn open(path: Path, folder: Path) -> (BookFile, Book) {
-  (BookFile { path, folder }, load(path))
+  // This look is only to leave no lock beside some other file. Until the lock is held, another game
+  // could still add to the book.
+  _ = load(path)
+
+  file = BookFile { path, folder }
+  file.hold() catch e {
+    // Any other failure is of a disk that can't be written. Play goes on, and a save tries again.
+    if e.reason is :busy { fail InUse {} }
+  }
+
+  (file, load(path))
+}
+
+// Takes the lock, unless this game has it and it's still in its place.
+fn BookFile.hold(self) {
+  if not io.exists(@folder) { io.make_folders(@folder) }
+  file = io.open_to_write("{file_details.resolve_link(@path)}.lock", durable: false)
+  stat = file.stat()
+  if OwnLock.is_on(stat) { return }
+  file.lock(wait: 0s)
+  OwnLock.keep(file, stat)
 }
 
 fn BookFile.write(self, book: Book) {
-  io.make_folders(@folder)
-  io.save(@path, encode(book))
+  @hold()
+  io.update(@path, wait: 0s, found => {
+    // The lock doesn't stop someone from copying another book here, or removing the lock.
+    if found is some(contents) and not contents.is_empty() {
+      earlier = decode(contents) else fail NotACasebook {}
+      if not book.has_all_of(earlier) { fail io.error(@path, :changed) }
+    }
+
+    encode(book)
+  })
 }
 
 pub BookFile is Shelf {

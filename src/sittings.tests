@@ -1,0 +1,180 @@
+// These tests run the real main again and again, on a simulated machine that can crash.
+import file_details
+import extra/tui
+import server/scenarios {
+  HostProcess, becomes_true, main_host, read_file, read_file_bytes, run_command, set_disk_fault,
+  start_command, write_file,
+}
+import ./looking_back { labels }
+import ./main
+import ./view { down, escape }
+
+fn screen(game: HostProcess) -> Text {
+  var pane = tui.Pane.new(80, 24, 0)
+  _ = pane.push(game.terminal_output().bytes)
+  pane.frame(0).text()
+}
+
+// Types the keys, and returns the screen once it shows the text.
+fn press(game: HostProcess, keys: Str, expected: Str) -> Text {
+  game.type_text(keys)
+  expect becomes_true(1s, () => screen(game).contains(expected))
+  screen(game)
+}
+
+fn start(arguments: Str) -> HostProcess {
+  game = start_command(arguments, has_terminal: true)
+  _ = press(game, "", "q quit")
+  game
+}
+
+fn kill(game: HostProcess) {
+  game.signal(:kill)
+  expect game.wait_for_exit(1s) is not none
+}
+
+fn expect_refusal(path: Str, message: Str) {
+  result = run_command("--book {path}", has_terminal: true)
+  expect result.exit_code == 1 and (result.stdout + result.stderr).trim() == "whowrote: {message}"
+}
+
+test "however the game ends, it reopens where it was" with scenarios {
+  scenarios.run(main.main, autostart: false, settings: ["HOME=/home/jo"], () => {
+    book = each("", "--book new/folder/book")
+    game = start("--case 12 {book}")
+    _ = press(game, "/till\rvtn/perhaps\r", "perhaps vs maybe")
+    match each(0..5) {
+      0 => game.type_text("q")
+      1 => game.type_text("\x03")
+      2 => game.signal(:kill)
+      3 => game.signal(:hup)
+      else => scenarios.power_loss()
+    }
+
+    expect game.wait_for_exit(1s) is not none
+    page = screen(start(book))
+    expect ["case 12 ", "(2 of 8)", "Credit 10"].all(text => page.contains(text))
+    expect labels(page) == ["perhaps vs maybe"]
+  })
+}
+
+test "the casebook outlasts each game, which opens the unfinished case unless told another"
+    with scenarios {
+  scenarios.run(main.main, autostart: false, () => {
+    first = start("--book book --case 12")
+    _ = press(first, "/till\rvtn/perhaps\rv1", "A lucky guess, +3")
+    _ = press(first, "nv3", "Wrongly accused, +0")
+    kill(first)
+
+    second = start("--book book --case 2")
+    casebook = press(second, "vtn".repeat(8) + "b", "perhaps vs maybe: missed 6 of 7")
+    kill(second)
+
+    third = start("--book book")
+    expect ["case 12 ", "(4 of 8)", "Credit 13"].all(text => screen(third).contains(text))
+    _ = press(third, "b{down}\r", "38 of 80")
+    kill(third)
+
+    fourth = start("--book book --case 2")
+    expect screen(fourth).contains("38 of 80") and press(fourth, "b", "New case") == casebook
+  })
+}
+
+test "a second game can't have a book that's in use, by any name, until the first ends"
+    with scenarios {
+  scenarios.run(main.main, autostart: false, () => {
+    main_host()
+      .run_function(() => file_details.make_symlink("book", "link") catch e { panic("{e}") })
+    game = start("--book book --case 1")
+    _ = press(game, each("/zebra\r", "vt") + "b", "New case")
+    before = read_file_bytes("book")
+    set_disk_fault(each<scenarios.DiskFault>(:ok, :error), optional: true)
+    for path in ["book", "./book", "link"] {
+      expect_refusal(path, "{path} is in use by another game")
+    }
+
+    expect read_file_bytes("book") == before
+    _ = start("--book other")
+    kill(game)
+    _ = start("--book book")
+  })
+}
+
+test "of three games that start together, one plays" with scenarios {
+  scenarios.run(main.main, autostart: false, () => {
+    games =
+      [1, 2, 3].map(number => start_command("--book book --case {number}", has_terminal: true))
+    scenarios.wait(1s)
+    expect games.count(game => game.exit_code() == 1) == 2
+    expect games.count(game => screen(game).contains("(1 of 8)")) == 1
+  })
+}
+
+test "what isn't a casebook is named and left alone, and an empty book plays" with scenarios {
+  scenarios.run(main.main, autostart: false, files: [("in/book", "hello"), ("empty", "")], () => {
+    expect_refusal("in/book", "in/book isn't a casebook")
+    expect_refusal("in", "can't read the casebook ./in: it's a folder")
+    expect read_file("in/book") == "hello" and read_file("in/book.lock") is none
+    expect not press(start("--book empty"), "b", "New case").contains(" of ")
+  })
+}
+
+test "after a save fails, play goes on, and the next change saves it all" with scenarios {
+  scenarios.run(main.main, autostart: false, () => {
+    // The disk may be too full even for the lock.
+    (fault, is_from_start) =
+      each<(scenarios.DiskFault, Bool)>((:full, true), (:full, false), (:error, false))
+    if is_from_start { set_disk_fault(fault) }
+    game = start("--book in/book --case 12")
+    if not is_from_start { set_disk_fault(fault) }
+    expect press(game, "vt", "Rightly declined, +10").contains("Not saved")
+    _ = press(game, "q", "Quit without saving?")
+    _ = press(game, escape, "n next note")
+    set_disk_fault(:ok)
+    expect not press(game, "n/perhaps\r", "(2 of 8)").contains("Not saved")
+    expect_refusal("in/book", "in/book is in use by another game")
+    scenarios.power_loss()
+
+    again = start("--book in/book")
+    expect screen(again).contains("Credit 10") and labels(screen(again)) == ["perhaps vs maybe"]
+    expect labels(press(again, "p", "(1 of 8)")).count(label => label.ends_with("*")) == 6
+  })
+}
+
+test "a save doesn't overwrite other work that was put in the book's place" with scenarios {
+  scenarios.run(main.main, autostart: false, () => {
+    (number, keys) = each((2, "vt"), (12, "v1"), (12, "/till\r"))
+    _ = press(start("--book other --case {number}"), keys + "b", "New case")
+    other = read_file_bytes("other") else panic("it wasn't saved")
+    game = start("--book book --case 12")
+    for contents in [other, copy "hello".bytes] {
+      write_file("book", contents)
+      expect press(game, "vtb", "New case").contains("Not saved")
+        and read_file_bytes("book") == contents
+      _ = press(game, "bn", "v verdict")
+    }
+  })
+}
+
+test "whatever fails, a tally that was shown without a warning is in the book" with scenarios {
+  set_time_limit(120s)
+  scenarios.run(main.main, autostart: false, () => {
+    game = start("--book book --case 12")
+    var promised = 0
+    simulate(
+      () => for note in 1..=2 {
+        if game.exit_code() is not none { break }
+        game.type_text("nvt")
+        scenarios.wait(1s)
+        page = screen(game)
+        if page.contains("Credit {10 * note}") and not page.contains("Not saved") {
+          promised = note
+        }
+      }
+    )
+
+    scenarios.power_loss()
+    page = screen(start("--book book --case 12"))
+    expect [0, 1, 2].any(kept => kept >= promised and page.contains("Credit {10 * kept}"))
+  })
+}
