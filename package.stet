@@ -6,7 +6,7 @@ limits src/main.stet
 
   // The book's lock is beside it, wherever --book says, and no narrower line can name that.
   may edit anything
-  only src/book_file may use files
+  only src/book_file, test/large_book may use files
 
   // A Case knows who wrote each note. App hands it straight to a Hearing, which keeps that private.
   only src/app may use src/casefile.Case.new
