@@ -31,8 +31,12 @@ pub type App {
   // A new case is offered only with the summary showing.
   claim if @prompt == :new_case { @page is :summary }
 
-  // view.show carries this rule on to the keys, which could replace the whole App.
+  // The book has just the verdicts that the hearing has, so reopening the case undoes none.
+  claim @book.has_verdicts(@hearing.case_number(), @hearing.verdicts)
+
+  // view.show carries these rules on to the keys, which could replace the whole App.
   claim every method { @hearing.continues(old @hearing) }
+  claim every method { @book.continues(old @book) }
 
 // Opens a case where the book left off.
 pub fn App.new(number: CaseNumber, take book: Book, is_saved: Bool = true) -> App {
@@ -129,10 +133,14 @@ pub fn App.marked(self) -> List<Habit> {
 }
 
 pub fn App.give(edit self, verdict: Verdict) {
+  // What the book keeps for the casebook's figures is what this note's tally is made from.
+  claim @book.rulings(@hearing.case_number()).get(@hearing.at) is some(ruling)
+    and @hearing.is_tallied_as(ruling.outcome, ruling.small_habits)
+    and ruling.sheet == (old self).spotted()
+
   @hearing.give(verdict)
   outcome = @hearing.outcomes()[@hearing.at]
-  small_habits =
-    @hearing.evidence().clues.map(clue => clue.habit).filter(habit => habit.kind is :small)
+  small_habits = @hearing.evidence().small_habits()
   @book.add_ruling(@hearing.case_number(), @hearing.affair().title, verdict, outcome, small_habits)
   @save()
   (@prompt, @page) = (none, :worksheet)
@@ -140,7 +148,7 @@ pub fn App.give(edit self, verdict: Verdict) {
 
 pub fn App.call_next_note(edit self) {
   @hearing.call_next_note()
-  (@page, @cursor) = (:worksheet, 0)
+  (@prompt, @page, @cursor) = (none, :worksheet, 0)
 }
 
 // The summary comes after the last note, which stays before the court meanwhile.

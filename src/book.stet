@@ -27,6 +27,21 @@ pub type Book { pub readonly entries: Map<CaseNumber, Entry>, change_count: Size
 
 pub Book is Bytes { is_saved = true }
 
+// Every ruling that had been made still stands, with its sheet.
+pub spec fn Book.continues(self, earlier: Book) -> Bool {
+  every number, entry in earlier.entries {
+    @entries.get(number) is some(now)
+      and now.rulings.size >= entry.rulings.size
+      and now.rulings[..entry.rulings.size] == entry.rulings
+  }
+}
+
+pub spec fn Book.has_verdicts(self, number: CaseNumber, verdicts: [Verdict]) -> Bool {
+  entry = @entries.get(number) else return verdicts.size == 0
+  entry.rulings.size == verdicts.size
+    and every at, ruling in entry.rulings { ruling.verdict == verdicts[at] }
+}
+
 pub fn Book.new() -> Book { Book { entries: Map(), change_count: 0 } }
 
 pub fn Book.rulings(self, number: CaseNumber) -> List<Ruling> {
@@ -87,4 +102,8 @@ pub fn Book.last_unfinished(self) -> CaseNumber? {
   @numbers().first_where(number => @rulings(number).size < note_count)
 }
 
-pub fn Book.random_number(self) -> CaseNumber { casefile.random_number(@entries.keys()) }
+pub fn Book.random_number(self) -> CaseNumber {
+  claim not @entries.has(result)
+
+  casefile.random_number(@entries.keys())
+}

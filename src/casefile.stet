@@ -15,8 +15,13 @@ const short_numbers = 99_999
 
 // Draws evenly from the short numbers that aren't taken, or a longer one if none is left.
 pub fn random_number(taken: [CaseNumber]) -> CaseNumber {
+  claim not taken.has(result)
+
   var number: CaseNumber = 1 + Random.below(max(short_numbers - taken.size, 1))
-  for other in taken.sorted() {
+  rising = taken.sorted()
+  for at, other in rising {
+    invariant every passed in rising[..at] { passed != number }
+
     if other <= number { number += 1 }
   }
 

@@ -110,6 +110,14 @@ pub fn weigh(note: Document, samples: Samples) -> Evidence {
   Evidence { clues }
 }
 
+pub fn Evidence.small_habits(self) -> List<Habit> {
+  claim every habit: Habit {
+    result.has(habit) == (habit.kind is :small and @clues.count(clue => clue.habit == habit) > 0)
+  }
+
+  @clues.map(clue => clue.habit).filter(habit => habit.kind is :small)
+}
+
 spec fn stated_points(evidence: Evidence, seat: Seat) -> Int {
   evidence.clues.count(
     clue => clue.habit.kind is :small and lean_the_same_way(clue.in_note, clue.in_letters[seat])

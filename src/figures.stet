@@ -33,6 +33,16 @@ fn count_misses(book: Book, habit: Habit) -> Miss {
 
 // The sort is stable, so ties stay in the order that the summary has.
 pub fn most_missed(book: Book) -> List<Miss> {
+  // A habit is left out only if it was never missed, or three were missed at least as often.
+  claim result.size <= 3
+  claim every miss in result { miss.missed > 0 and miss == count_misses(book, miss.habit) }
+  claim every habit: Habit {
+    own = count_misses(book, habit)
+    result.has(own)
+      or own.missed <= 0
+      or (result.size == 3 and every miss in result { miss.missed >= own.missed })
+  }
+
   misses = Habit.all.map(habit => count_misses(book, habit)).filter(miss => miss.missed > 0)
   var ranked = misses.sorted_by(miss => -miss.missed)
   ranked.truncate(listed_misses)

@@ -3,8 +3,8 @@ import ./affairs { Affair }
 import ./casefile { Case, CaseNumber, Note, note_count }
 import ./cast { Cast }
 import ./document { Document }
-import ./evidence { Evidence, stands_out }
-import ./habits { Seat }
+import ./evidence { Evidence, shows, stands_out }
+import ./habits { Habit, Seat }
 
 pub const full_credit = 10
 
@@ -136,6 +136,14 @@ pub fn Hearing.recall_note(edit self) {
   require @at > 0
 
   @at -= 1
+}
+
+// The current note's verdict had this outcome, and these are the small habits that its text uses.
+pub spec fn Hearing.is_tallied_as(self, outcome: Outcome, small_habits: [Habit]) -> Bool {
+  note = @case.notes[@at]
+  @verdict() is some(verdict) and outcome == judge(note, verdict) and every habit: Habit {
+    small_habits.has(habit) == (habit.kind is :small and shows(note.text, habit))
+  }
 }
 
 pub fn Hearing.outcomes(self) -> List<Outcome> {

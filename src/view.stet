@@ -8,6 +8,7 @@ import ./hearing
 import ./layout { Line, bold, dim, run }
 import ./line_up
 import ./pages { token_style, writer_style }
+import ./shelf { Shelf }
 import ./summary
 import ./tally
 import ./worksheet
@@ -26,20 +27,32 @@ const seat_keys = ['1', '2', '3', '4']
 // This runs again after every key, so change the state only inside a handler.
 pub fn show(edit app: App) {
   // No key changes the case or a verdict, until the case is summed up and the player has been asked
-  // about a new one.
+  // about a new one, or has opened one from the casebook.
   claim app.hearing.continues(old app.hearing)
     or ((old app).hearing.is_over()
       and (old app).page is :summary
       and (old app).prompt == :new_case)
+    or ((old app).casebook_row is not none and ui.is_pressed(:enter, _, _) returned true)
+
+  // No key takes a verdict out of the book, or changes one or its sheet.
+  claim app.book.continues(old app.book)
+
+  // Unless the player is warned, the book is the one that was last saved.
+  claim if app.is_saved {
+    ((old app).is_saved and identical(app.book, old app.book))
+      or (last Shelf.save(book) returned :saved and identical(book, app.book))
+  }
 
   // Drawing never tries a verdict out, even on a copy.
   claim before hearing.Hearing.give(_, _) {
     last ui.is_pressed(key, _, _) returned true and key is :char('1'..='4' | 't')
   }
 
-  // Nor does it compose the case again, to look ahead in it. Only y begins one.
+  // Nor does it compose the case again, to look ahead in it. Only y begins one, or Enter in the
+  // casebook.
   claim before casefile.Case.new(_) {
-    last ui.is_pressed(key, _, _) returned true and key == :char('y')
+    last ui.is_pressed(key, _, _) returned true
+      and (key == :char('y') or (key == :enter and (old app).casebook_row is not none))
   }
 
   ui.with_size((columns, rows) => {
@@ -222,6 +235,11 @@ fn verdict_prompt(edit app: App) {
 
   draw(choices + [run("  t too thin", bold), run("  Esc back", dim)])
   for seat, key in seat_keys {
+    invariant if app.is_saved {
+      ((old app).is_saved and identical(app.book, old app.book))
+        or (last Shelf.save(book) returned :saved and identical(book, app.book))
+    }
+
     if ui.is_pressed(:char(key)) { app.give(:name(seat)) }
   }
 
