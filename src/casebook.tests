@@ -83,6 +83,16 @@ test "b or Esc goes back to the same note, page, cursor and scroll" {
   expect player.press(each("b", escape)) == before
 }
 
+test "a case opens at the top of its page, however far the last one was scrolled" {
+  var player = Player(3, (72, 18), second_sitting().app.book)
+  (keys, top) = each<(Text, Text)>(
+    ("jjb\r", "You are the court's"),
+    ("vtn".repeat(8) + "jjb{down}\r", "Case closed"),
+    ("vtn".repeat(8) + "jjb{down}{down}\r", "Case closed"),
+  )
+  expect prose(player.press(keys)).contains(top)
+}
+
 test "b doesn't open the casebook from a prompt" {
   var player = Player(2)
   expect not player.press(each("v", "/", "vtn".repeat(8) + "n") + "b").contains("Casebook")

@@ -135,6 +135,7 @@ fn casebook_commands(edit app: App, chosen: CaseNumber?) {
 
 // Opens a random case if there's no number.
 fn open_case(edit app: App, number: CaseNumber?) {
+  ui.scroll_to(list_name(app), 0)  // The next case's page may have the same name.
   app = App(number else app.book.random_number(), app.book, app.is_saved)
 }
 
@@ -197,11 +198,12 @@ fn page_lines(app: App, width: Size) -> List<Line> {
   }
 }
 
+// The list is named after its page, so that another page starts at the top.
+fn list_name(app: App) -> Text { "{app.page} {app.hearing.at} {app.hearing.verdicts.size}" }
+
 fn current_page(app: App, width: Size) {
   lines = page_lines(app, width)
-
-  // The list is named after its page, so that another page starts at the top.
-  name = "{app.page} {app.hearing.at} {app.hearing.verdicts.size}"
+  name = list_name(app)
   ui.scroll_list(name, lines.size, takes_focus: false, at => draw([run("  ")] + lines[at]))
   if ui.is_pressed(:char('j')) { ui.scroll_by(name, 3) }
   if ui.is_pressed(:char('k')) { ui.scroll_by(name, -3) }
