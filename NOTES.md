@@ -35,6 +35,8 @@ None.
 - A change is a verdict, or a new row on the sheet of a note that has no verdict. A case enters the book with its first change, and each change is saved before it's shown.
 - If a save fails, play goes on, every page says "Not saved", and `q` asks first. Otherwise `q` quits at once. The next change saves all that's outstanding.
 - A missing or empty book is a new one. If the book can't be read, isn't a casebook or is in use, the game says so, names the path, exits with 1 and leaves it untouched.
+- A book that's damaged or cut short isn't a casebook. One that can be read but not written still plays, and says "Not saved" after a change. Missing folders are made.
+- If another file or another book's work is put in the book's place during a game, saving fails and leaves it there. If the book is removed, the next change saves it all again.
 - An unfinished case reopens on the sheet of its first note without a verdict. A finished one reopens on its summary, and can't be played again in that book.
 - Without `--case`, the game opens the unfinished case that changed last, or else a random one. A random case is never one that's in the book.
 - `p` goes to the tally of the note before, with the stars that it had at the verdict. From the summary it goes to note 8, and on note 1 it does nothing. `n` goes forward one note, but never past a note without a verdict.
