@@ -135,6 +135,8 @@ fn casebook_commands(edit app: App, chosen: CaseNumber?) {
 
 // Opens a random case if there's no number.
 fn open_case(edit app: App, number: CaseNumber?) {
+  claim identical(app.book, old app.book) and app.is_saved == (old app).is_saved
+
   ui.scroll_to(list_name(app), 0)  // The next case's page may have the same name.
   app = App(number else app.book.random_number(), app.book, app.is_saved)
 }
