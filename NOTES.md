@@ -1,7 +1,7 @@
 # Notes
 
 ## Open questions about the spec
-None.
+- Should "Fooled by 2 of 4" count an unfinished case's notes that have no verdict yet? The ticket says "how many of that case's notes are imitations", but that could tell me whether the next note is one, against rules 6, 14 and 15. So it counts only the notes that have verdicts.
 
 ## Rules that must always hold
 1. Every count that I'm shown matches the note and the letters that I can read, and the tally leaves out no clue that scores.
@@ -19,6 +19,7 @@ None.
 13. Once I've seen a tally, its verdict is in the book for good, however the game ends, unless the screen said "Not saved".
 14. Every figure on the casebook page matches the tallies that I can reopen.
 15. A reopened case has the same letters, notes, verdicts and sheets, and gives away no more than when I left it.
+16. A casebook from before "Fooled by" loses nothing.
 
 ## Other rules
 - A writer slips into the other form of a small habit about one time in ten, and never slips in a striking one. Notes are picked for their evidence, so it's about one in seven in thin notes, and one in 18 in clear ones.
@@ -42,6 +43,9 @@ None.
 - `p` goes to the tally of the note before, with the stars that it had at the verdict. From the summary it goes to note 8, and on note 1 it does nothing. `n` goes forward one note, but never past a note without a verdict.
 - `b` opens the casebook unless a prompt is open, with "New case" chosen. `b` or Esc goes back to the same page, scrolled as it was. The keys that play a case do nothing there, and those include `j`, `k`, Page Up and Page Down.
 - The casebook lists the three small habits that the most tallies starred, with ties in the summary's order, and none that was never missed. Its cases come last changed first, and opening a case doesn't change it.
+- Each case's row ends with "Fooled by 2 of 4". The second number counts the imitations, thin or clear, among its notes that have verdicts, and the first those where I named the writer who was imitated. A case with no such note has "0 of 0".
+- "Fooled" starts in the same column in every row. If the longest case number leaves too little room, the titles are cut short, and nothing else is.
+- A book from before that figure gets it for every case as the game starts, and its file stays as it is until the next change. Until then, 1,000 cases may take five seconds to start, and afterward one. No key waits for it.
 - `n` on the summary asks "Start a new case?", with the summary still showing. `y` starts a random case, Esc or `n` goes back, and the game's other keys do nothing, even `q` and those that scroll.
 - Each count starts under its heading, whatever was typed.
 - Esc closes a prompt even if another key comes right behind it. So Alt and a key count as Esc and then that key. README.md gives the limit, for `[` and `O`.
