@@ -141,7 +141,9 @@ pub fn App.give(edit self, verdict: Verdict) {
   @hearing.give(verdict)
   outcome = @hearing.outcomes()[@hearing.at]
   small_habits = @hearing.evidence().small_habits()
-  @book.add_ruling(@hearing.case_number(), @hearing.affair().title, verdict, outcome, small_habits)
+  guise = @hearing.judged_notes()[@hearing.at].guise()
+  (number, title) = (@hearing.case_number(), @hearing.affair().title)
+  @book.add_ruling(number, title, verdict, outcome, small_habits, guise)
   @save()
   (@prompt, @page) = (none, :worksheet)
 }

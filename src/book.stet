@@ -1,17 +1,18 @@
 // The player's work on every case. It's only ever added to.
 import bytes { Bytes }
-import ./casefile { CaseNumber, note_count }
+import ./casefile { CaseNumber, Guise, note_count }
 import ./habits { Habit }
 import ./hearing { Outcome, Verdict }
 
-// A note that has had its verdict, with the habits that were on its sheet by then. `outcome` and
-// `small_habits` repeat what its tally shows, because composing 1,000 cases to find them out again
-// would take two seconds.
+// A note that has had its verdict, with the habits that were on its sheet by then. The other fields
+// repeat what its tally shows, because composing 1,000 cases to find them out again would take two
+// seconds. `guise` is none in a book from before it was kept.
 pub data Ruling {
   verdict: Verdict,
   sheet: List<Habit>,
   outcome: Outcome,
   small_habits: List<Habit>,
+  guise: Guise? = none,
 }
 
 // One case. `open_sheet` belongs to its first note without a verdict, and `last_change` is what the
@@ -83,13 +84,14 @@ pub fn Book.add_ruling(
   verdict: Verdict,
   outcome: Outcome,
   take small_habits: List<Habit>,
+  guise: Guise,
 ) {
   require @rulings(number).size < note_count
 
   @change_count += 1
   edit entry = @entries.get_or_insert(number, Entry { title })
   sheet = replace(edit entry.open_sheet, [])
-  entry.rulings.push(Ruling { verdict, sheet, outcome, small_habits })
+  entry.rulings.push(Ruling { verdict, sheet, outcome, small_habits, guise })
   entry.last_change = @change_count
 }
 

@@ -20,6 +20,13 @@ test "the book keeps each verdict with the sheet that it had, and the next note'
   expect book.sheet(12, 0) == [:till] and book.sheet(12, 1) == [:maybe]
 }
 
+test "the book keeps whom each note imitates, once it has a verdict" {
+  var player = Player(12)
+  _ = player.press("vtn".repeat(6) + "/while\r")
+  expect player.app.book.rulings(12).map(ruling => ruling.guise)
+    == [:own, :own, :own, :imitating(0), :imitating(0), :imitating(1)]
+}
+
 test "lining up a habit that's already on the sheet isn't a change" {
   var player = Player(12)
   _ = player.press("/till\r")
@@ -34,7 +41,7 @@ test "a row or a verdict brings its case to the front" {
   expect book.numbers() == [9, 3, 5]
   book.add_row(5, "", :upon)
   expect book.numbers() == [5, 9, 3]
-  book.add_ruling(3, "", :too_thin, :too_cautious, [])
+  book.add_ruling(3, "", :too_thin, :too_cautious, [], :own)
   expect book.numbers() == [3, 5, 9]
 }
 
@@ -74,7 +81,7 @@ test "the case to go on with is the unfinished one that changed last" {
   for number in [9, 3, 5] {
     for _ in 0..8 {
       expect book.last_unfinished() == number
-      book.add_ruling(number, "", :too_thin, :too_cautious, [])
+      book.add_ruling(number, "", :too_thin, :too_cautious, [], :own)
     }
   }
 

@@ -5,7 +5,7 @@ with Fs, Disk, FileInfo, FileControl = FakeDisk.new()
 fn sample() -> Book {
   var book = Book()
   book.add_row(12, "The Paste Tiara", :till)
-  book.add_ruling(12, "The Paste Tiara", :name(2), :wrongly_accused, [:till, :upon])
+  book.add_ruling(12, "The Paste Tiara", :name(2), :wrongly_accused, [:till, :upon], :imitating(2))
   book.add_row(Int.max_value(), "The Comet Medal", :thru)
   book
 }

@@ -114,7 +114,7 @@ test "the chosen row stays in view, and the longest fits the smallest screen" {
   var book = Book()
   book.add_row(Int.max_value(), "The Golden Trowel", :till)
   for number in reverse 1..30 {
-    book.add_ruling(number, "", :too_thin, :too_cautious, [:till, :upon, :gray])
+    book.add_ruling(number, "", :too_thin, :too_cautious, [:till, :upon, :gray], :own)
   }
 
   var player = Player(40, (72, 18), book)

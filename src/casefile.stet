@@ -33,6 +33,13 @@ pub const note_count = 8
 // `model` is the writer whom the author was imitating, if any.
 pub data Note { text: Document, evidence: Evidence, author: Seat, model: Seat? }
 
+// Whose style a note was meant to be in.
+pub type Guise = own | imitating(Seat)
+
+pub fn Note.guise(self) -> Guise {
+  if @model is some(model) { :imitating(model) } else { :own }
+}
+
 // The note's counts are those of the visible text, and they don't accuse an innocent writer.
 pub spec fn is_fair(note: Note, cast: Cast) -> Bool {
   describes(note.evidence, note.text, cast.samples) and every seat: Seat {

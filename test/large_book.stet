@@ -18,7 +18,7 @@ fn write_book() {
   for number in 1001..=2000 {
     for _ in 0..8 {
       for habit in Habit.all[1..] { book.add_row(number, title, habit) }
-      book.add_ruling(number, title, :too_thin, :too_cautious, small_habits)
+      book.add_ruling(number, title, :too_thin, :too_cautious, small_habits, :imitating(2))
     }
   }
 
