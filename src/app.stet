@@ -1,6 +1,7 @@
 // What the player is looking at, and what they can do. The rules of the game are in hearing.stet.
+import parallel
 import ./book { Book }
-import ./casefile { Case, CaseNumber, note_count }
+import ./casefile { Case, CaseNumber, Guise, note_count }
 import ./document { Document, Token }
 import ./habits { Habit, Seat }
 import ./hearing { Hearing, Verdict }
@@ -37,6 +38,19 @@ pub type App {
   // view.show carries these rules on to the keys, which could replace the whole App.
   claim every method { @hearing.continues(old @hearing) }
   claim every method { @book.continues(old @book) }
+
+// Finds the guises that an older book lacks. That composes each such case, which is too slow to
+// follow a key, so it's done before the game starts.
+pub fn bring_up_to_date(edit book: Book) {
+  numbers = book.entries.keys().filter(number => book.lacks_guises(number))
+  guises = parallel.map(numbers, number => judged_guises(number, book.verdicts(number)))
+  for at, number in numbers { book.add_guises(number, guises[at]) }
+}
+
+fn judged_guises(number: CaseNumber, verdicts: [Verdict]) -> List<Guise> {
+  hearing = Hearing(Case(number), verdicts)
+  hearing.judged_notes().map(note => note.guise())
+}
 
 // Opens a case where the book left off.
 pub fn App.new(number: CaseNumber, take book: Book, is_saved: Bool = true) -> App {

@@ -15,6 +15,11 @@ pub data Ruling {
   guise: Guise? = none,
 }
 
+// It's the same ruling, though it may have gained its guise.
+fn Ruling.has_all_of(self, earlier: Ruling) -> Bool {
+  self == earlier or Ruling { ..self, guise: none } == earlier
+}
+
 // One case. `open_sheet` belongs to its first note without a verdict, and `last_change` is what the
 // book's `change_count` came to when this case last changed.
 pub data Entry {
@@ -62,9 +67,12 @@ pub fn Book.sheet(self, number: CaseNumber, at: Size) -> List<Habit> {
 // Whether every verdict and row in `earlier` is still here.
 pub fn Book.has_all_of(self, earlier: Book) -> Bool {
   earlier.entries.all((number, entry) => {
-    judged = entry.rulings.size
-    @rulings(number).first_items(judged) == entry.rulings
-      and entry.open_sheet.all(habit => @sheet(number, judged).has(habit))
+    rulings = @rulings(number)
+    for at, ruling in entry.rulings {
+      if not (rulings.get(at) is some(now) and now.has_all_of(ruling)) { return false }
+    }
+
+    entry.open_sheet.all(habit => @sheet(number, entry.rulings.size).has(habit))
   })
 }
 
@@ -93,6 +101,15 @@ pub fn Book.add_ruling(
   sheet = replace(edit entry.open_sheet, [])
   entry.rulings.push(Ruling { verdict, sheet, outcome, small_habits, guise })
   entry.last_change = @change_count
+}
+
+pub fn Book.lacks_guises(self, number: CaseNumber) -> Bool {
+  @rulings(number).any(ruling => ruling.guise is none)
+}
+
+// Takes a guise for each ruling. This isn't a change, so the case keeps its place in the list.
+pub fn Book.add_guises(edit self, number: CaseNumber, guises: [Guise]) {
+  for at, edit ruling in @entries[number].rulings { ruling.guise = guises[at] }
 }
 
 // The numbers of the cases, the last changed first.

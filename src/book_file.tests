@@ -2,6 +2,8 @@ import system { FakeDisk }
 
 with Fs, Disk, FileInfo, FileControl = FakeDisk.new()
 
+pub fn decoded(contents: [u8]) -> Book { decode(contents) else panic("it isn't a casebook") }
+
 fn sample() -> Book {
   var book = Book()
   book.add_row(12, "The Paste Tiara", :till)

@@ -5,7 +5,7 @@ import screen_io { ScreenIo }
 import settings
 import terminal
 import extra/term_ui as ui
-import ./app { App }
+import ./app { App, bring_up_to_date }
 import ./book_file
 import ./casefile { CaseNumber }
 import ./shelf { Shelf }
@@ -50,7 +50,7 @@ fn book_place(book: cli.File?) -> (Path, Path) {
 fn main() -> u8 {
   options = cli.read<Options>("whowrote") catch e { return cli.report(e) }
   (path, folder) = book_place(options.book) catch e { return io.report(1, "whowrote: {e}") }
-  (file, book) = book_file.open(path, folder) catch e {
+  var (file, book) = book_file.open(path, folder) catch e {
     io.print_error(match e {
       book_file.NotACasebook(_) => "whowrote: {path.display()} isn't a casebook"
       book_file.InUse(_) => "whowrote: {path.display()} is in use by another game"
@@ -60,6 +60,7 @@ fn main() -> u8 {
     return 1
   }
 
+  bring_up_to_date(edit book)
   var app = App(options.case else book.last_unfinished() else book.random_number(), book)
   ending = with Shelf = file { run_on_screen(edit app) } catch e {
     return io.report(1, "whowrote: can't use the terminal: {e}")

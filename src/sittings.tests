@@ -5,8 +5,10 @@ import server/scenarios {
   HostProcess, becomes_true, main_host, read_file, read_file_bytes, run_command, set_disk_fault,
   start_command, write_file,
 }
+import ./book_file { decoded }
 import ./looking_back { labels }
 import ./main
+import ./old_books { finished, old_file, unfinished }
 import ./view { down, escape }
 
 fn screen(game: HostProcess) -> Text {
@@ -153,6 +155,39 @@ test "a save doesn't overwrite other work that was put in the book's place" with
         and read_file_bytes("book") == contents
       _ = press(game, "bn", "v verdict")
     }
+  })
+}
+
+test "an old book is left alone until a change, and then saved with all its work" with scenarios {
+  scenarios.run(main.main, autostart: false, () => {
+    write_file("book", old_file(unfinished))
+    game = start("--book book")
+    expect screen(game).contains("(5 of 8)") and labels(screen(game)) == ["; vs :"]
+    expect read_file_bytes("book") == old_file(unfinished)
+    expect not press(game, "vt", "wrote it").contains("Not saved")
+    casebook = press(game, "b", "New case")
+    scenarios.power_loss()
+
+    saved = decoded(read_file_bytes("book") else panic("it's gone"))
+    expect saved.has_all_of(decoded(old_file(unfinished)))
+    expect not saved.lacks_guises(12)
+    expect press(start("--book book"), "b", "New case") == casebook
+  })
+}
+
+test "a save doesn't overwrite an old book that has other verdicts on the same notes"
+    with scenarios {
+  scenarios.run(main.main, autostart: false, () => {
+    game = start("--book book --case 3")
+    _ = press(game, "vtn".repeat(8), "Case closed")
+    kill(game)
+
+    again = start("--book book --case 1")
+    _ = press(again, "v3n".repeat(7), "(8 of 8)")
+    write_file("book", old_file(finished))
+    (keys, is_same) = each(("v3", true), ("v2", false))
+    expect press(again, keys, "wrote it").contains("Not saved") != is_same
+    expect (read_file_bytes("book") == old_file(finished)) != is_same
   })
 }
 

@@ -1,5 +1,6 @@
 // Times the built program, PROGRAM, on a book of 1,000 cases whose sheets are fuller than any real
-// one.
+// one. It starts as a book from before guises were kept, and is timed again once it's been saved.
+import bytes { Bytes }
 import exec
 import io
 import net
@@ -9,19 +10,35 @@ import extra/tui
 import /src/book { Book }
 import /src/book_file
 import /src/habits { Habit }
+import /src/hearing { Outcome, Verdict }
 
-const title = "The Golden Trowel"
+data OldRuling { verdict: Verdict, sheet: List<Habit>, outcome: Outcome, small_habits: List<Habit> }
+data OldEntry { title: Text, rulings: List<OldRuling>, last_change: Int }
+data OldBook { entries: Map<Int, OldEntry>, change_count: Int }
 
-fn write_book() {
-  small_habits = Habit.all.filter(habit => habit.kind is :small)
-  var book = Book()
+OldBook is Bytes
+
+fn write_old_book() {
+  ruling = OldRuling {
+    verdict: :too_thin,
+    sheet: copy Habit.all[1..],
+    outcome: :too_cautious,
+    small_habits: Habit.all.filter(habit => habit.kind is :small),
+  }
+
+  var entries = Map<Int, OldEntry>()
   for number in 1001..=2000 {
-    for _ in 0..8 {
-      for habit in Habit.all[1..] { book.add_row(number, title, habit) }
-      book.add_ruling(number, title, :too_thin, :too_cautious, small_habits, :imitating(2))
+    entries[number] = OldEntry {
+      title: "The Golden Trowel",
+      rulings: List.filled(8, ruling),
+      last_change: number,
     }
   }
 
+  // This is the unfinished case that the game opens.
+  entries[12] = OldEntry { title: "The Paste Tiara", rulings: [], last_change: 1 }
+  book = bytes.try_decode<Book>(bytes.encode(OldBook { entries, change_count: 2000 }))
+    else panic("an old book can't be read")
   io.make_folders(".local/share/whowrote")
   io.save(".local/share/whowrote/casebook", book_file.encode(book))
 }
@@ -40,8 +57,8 @@ fn press(terminal: net.Conn, edit screen: tui.Pane, keys: Str, text: Str, limit:
   if taken > limit { panic("it took {taken} to show {text}") }
 }
 
-fn main() {
-  write_book()
+// Gives a verdict on this note of case 12, whose first note has a "while".
+fn play(note: Int, time_to_start: Duration) {
   program = settings.program("PROGRAM") else panic("PROGRAM isn't set")
   options = exec.Start {
     input: :terminal,
@@ -55,11 +72,12 @@ fn main() {
   :started(child) = exec.start(program, options) else panic("it didn't start")
   terminal = Exec.stream(child, :input) else panic("it has no terminal")
   var screen = tui.Pane.new(72, 18, 0)
-  press(terminal, edit screen, "", "(1 of 8)", 1s)
+  press(terminal, edit screen, "", "({note} of 8)", time_to_start)
 
   // These limits leave room for a slow machine that's running other tests too.
-  press(terminal, edit screen, "b", "while vs whilst: missed 8000 of 8000", 500ms)
-  press(terminal, edit screen, "\x1b[B".repeat(100), "Case 1901", 5s)
+  missed = 7999 + note
+  press(terminal, edit screen, "b", "while vs whilst: missed {missed} of {missed}", 500ms)
+  press(terminal, edit screen, "\x1b[B".repeat(101), "Case 1901", 5s)
   press(terminal, edit screen, "bvt", "wrote it", 1s)
   press(terminal, edit screen, "b\x1b[B\x1b[B\r", "Case closed", 1s)
   if screen.frame(0).text().contains("Not saved") { panic("it didn't save") }
@@ -67,4 +85,10 @@ fn main() {
   terminal.add("q".bytes)
   while tasks.limit_waits(10s, () => terminal.next()) is not none {}
   if not exec.wait_for_end(child) is :exited(0) { panic("it didn't end cleanly") }
+}
+
+fn main() {
+  write_old_book()
+  play(1, 5s)
+  play(2, 1s)
 }
