@@ -8,6 +8,7 @@ import ./layout { Line, bold, dim, run }
 import ./tally { outcome_style }
 
 const title_width = 17
+const credit_width = 2
 
 // What's shown above the list of cases.
 pub fn heading(book: Book) -> List<Line> {
@@ -48,14 +49,19 @@ fn miss_line(miss: Miss) -> Line {
   [run("{usual} vs {rival}: missed {miss.missed} of {miss.met}")]
 }
 
-// `digits` is the length of the longest number in the list.
-pub fn row(book: Book, number: CaseNumber, digits: Size) -> Line {
+// `digits` is the length of the longest number in the list. Only the title gives way to `width`.
+pub fn row(book: Book, number: CaseNumber, digits: Size, width: Size) -> Line {
   entry = book.entries[number]
-  [
-    run("Case {"{number}".pad_end(digits)}  "),
-    run(entry.title.pad_end(title_width), bold),
+  fooling = figures.fooling(entry)
+  before: Line = [run("Case {"{number}".pad_end(digits)}  ")]
+  after: Line = [
     run("  {entry.rulings.size} of {note_count}  "),
     run("Credit ", dim),
-    run("{figures.credit(entry)}"),
+    run("{figures.credit(entry)}".pad_end(credit_width)),
+    run("  Fooled by ", dim),
+    run("{fooling.fooled} of {fooling.imitations}"),
   ]
+
+  room = min(width - (before + after).sum(part => part.text.size), title_width)
+  before + [run(entry.title.first_bytes(room).pad_end(room), bold)] + after
 }

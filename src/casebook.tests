@@ -40,7 +40,7 @@ test "habits that tie are in the summary's order, and only three are listed" {
     "among vs amongst: missed 2 of 2",
     "on vs upon: missed 2 of 2",
     "New case",
-    "Case 12 The Paste Tiara 3 of 8 Credit 13",
+    "Case 12 The Paste Tiara 3 of 8 Credit 13 Fooled by 0 of 0",
   ]
 }
 
@@ -55,9 +55,70 @@ test "the figures cover every case, and the last changed is listed first" {
     "among vs amongst: missed 7 of 7",
     "perhaps vs maybe: missed 6 of 7",
     "New case",
-    "Case 2 The Regatta Cup 8 of 8 Credit 38",
-    "Case 12 The Paste Tiara 3 of 8 Credit 13",
+    "Case 2 The Regatta Cup 8 of 8 Credit 38 Fooled by 0 of 4",
+    "Case 12 The Paste Tiara 3 of 8 Credit 13 Fooled by 0 of 0",
   ]
+}
+
+// The rows of cases, as they're spaced on the screen.
+pub fn case_rows(screen: Str) -> List<Text> {
+  screen.lines().map(line => Text(line.trim())).filter(line => line.starts_with("Case "))
+}
+
+// The keys that give these verdicts, each of which is a writer's number or t.
+pub fn verdict_keys(verdicts: Str) -> Text { verdicts.char_list().map(key => "v{key}n").join("") }
+
+test "a row ends with how many imitations were put down to the writer who was imitated" {
+  (number, verdicts, row) = each(
+    (2, "32133231", "Case 2  The Regatta Cup    8 of 8  Credit 26  Fooled by 4 of 4"),
+    (2, "322tt112", "Case 2  The Regatta Cup    8 of 8  Credit 80  Fooled by 0 of 4"),
+    (12, "ttt122t2", "Case 12  The Paste Tiara    8 of 8  Credit 36  Fooled by 2 of 4"),
+  )
+  var player = Player(number, (72, 18))
+  expect case_rows(player.press(verdict_keys(verdicts) + "b")) == [row]
+}
+
+test "an unfinished case's figure counts a note only once it has a verdict" {
+  var player = Player(12, (72, 18))
+  _ = player.press("/till\r")
+  figures = ["0 of 0", "0 of 0", "0 of 0", "0 of 0", "1 of 1", "1 of 2", "2 of 3"]
+  for at, key in "ttt122t".char_list() {
+    expect case_rows(player.press("b"))[0].ends_with("Fooled by {figures[at]}")
+    _ = player.press("bv{key}n")
+  }
+}
+
+test "Fooled starts in the same column, whatever the credit" {
+  var first = Player(3)
+  _ = first.press(verdict_keys("tttttttt"))
+  var player = Player(1, (72, 18), first.app.book)
+  expect case_rows(player.press(verdict_keys("33333333") + "b")) == [
+    "Case 1  The Golden Trowel  8 of 8  Credit 0   Fooled by 1 of 4",
+    "Case 3  The Golden Trowel  8 of 8  Credit 38  Fooled by 0 of 5",
+  ]
+}
+
+test "the longest case number costs the row only some of its title" {
+  var player = Player(Int.max_value(), (72, 18))
+  [row] = case_rows(player.press(verdict_keys("44444444") + "b")) else panic("not one row")
+  expect row.starts_with("Case 9223372036854775807  The ")
+  expect row.ends_with("  8 of 8  Credit 23  Fooled by 2 of 4")
+}
+
+test "titles are cut only as far as the longest number needs, even beside a scrollbar" {
+  (digits, columns) = (each(2..=19), each(72, 80, 120))
+  var book = Book()
+  for number in 1..20 { book.add_row(number, "The Comet Medal", :till) }
+  longest = 10.pow(digits - 1) + 20
+  book.add_ruling(longest, "The Golden Trowel", :name(1), :identified, [], :imitating(0))
+  var player = Player(20, (columns, 18), book)
+  rows = case_rows(player.press("b"))
+  room = min(columns - 48 - digits, 17)
+  title = "The Golden Trowel"[..room]
+  expect rows[0].starts_with("Case {longest}  {title}  1 of 8  Credit 10  Fooled by 0 of 1")
+  for row in rows[1..] {
+    expect row[digits + room + 7..].starts_with("  0 of 8  Credit 0   Fooled by 0 of 0")
+  }
 }
 
 test "Enter opens the chosen case, which doesn't change the casebook" {
@@ -121,7 +182,8 @@ test "the chosen row stays in view, and the longest fits the smallest screen" {
   top = player.press("b")
   for number in 1..30 { expect player.press(down).contains("Case {number} ") }
 
-  expect player.press(down).contains("Case {Int.max_value()}  The Golden Trowel  0 of 8  Credit 0")
+  expect player.press(down)
+    .contains("Case {Int.max_value()}  The G  0 of 8  Credit 0   Fooled by 0 of 0")
   expect player.press(up.repeat(30)) == top and top.trim_end().ends_with("q quit")
 }
 

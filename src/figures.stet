@@ -7,6 +7,22 @@ const listed_misses = 3
 
 pub fn credit(entry: Entry) -> Int { entry.rulings.sum(ruling => ruling.outcome.credit) }
 
+// Of this many `imitations`, the player put `fooled` down to the writer who was being imitated.
+pub data Fooling { fooled: Int, imitations: Int }
+
+pub fn fooling(entry: Entry) -> Fooling {
+  var fooled = 0, imitations = 0
+  for ruling in entry.rulings {
+    guise = ruling.guise else panic("the book wasn't brought up to date")
+    if guise is :imitating(model) {
+      imitations += 1
+      if ruling.verdict == :name(model) { fooled += 1 }
+    }
+  }
+
+  Fooling { fooled, imitations }
+}
+
 pub fn verdict_count(book: Book, outcome: Outcome) -> Int {
   var count = 0
   for _, entry in book.entries {

@@ -75,6 +75,20 @@ fn habit_lines(tallies: [Text]) -> List<Text> {
   lines
 }
 
+// A tally says "A B wrote it, imitating C D; you named D." if the player was fooled.
+fn fooled_figure(tallies: [Text]) -> Text {
+  var fooled = 0, imitations = 0
+  for tally in tallies {
+    text = prose(tally)
+    (_, some(rest)) = text.cut_text(" wrote it, imitating ") else continue
+    imitations += 1
+    [_, model, "you", "named", named] = rest.cut('.').0.words().list() else continue
+    if model == "{named};" { fooled += 1 }
+  }
+
+  "Fooled by {fooled} of {imitations}"
+}
+
 test "every figure in the casebook matches the tallies that can be reopened" (sittings: Sittings) {
   set_time_limit(120s)
   var changed = List<CaseNumber>()
@@ -94,7 +108,7 @@ test "every figure in the casebook matches the tallies that can be reopened" (si
     credit = own.sum(tally => 10 * tally.count(", +10.") + 3 * tally.count(", +3."))
     var player = Player(number, (72, 18), Shelf.book)
     title = prose(player.press("").cut_text("  case ").0)
-    rows.push("Case {number} {title} {own.size} of 8 Credit {credit}")
+    rows.push("Case {number} {title} {own.size} of 8 Credit {credit} {fooled_figure(own)}")
     tallies += own
   }
 

@@ -6,6 +6,7 @@ import server/scenarios {
   start_command, write_file,
 }
 import ./book_file { decoded }
+import ./casebook { case_rows, contents, verdict_keys }
 import ./looking_back { labels }
 import ./main
 import ./old_books { finished, old_file, unfinished }
@@ -172,6 +173,44 @@ test "an old book is left alone until a change, and then saved with all its work
     expect saved.has_all_of(decoded(old_file(unfinished)))
     expect not saved.lacks_guises(12)
     expect press(start("--book book"), "b", "New case") == casebook
+  })
+}
+
+test "an old book's cases get their figures unopened, and keep them after a kill" with scenarios {
+  scenarios.run(main.main, autostart: false, () => {
+    write_file("book", old_file(finished))
+    game = start("--book book --case 12")
+    expect contents(press(game, "b", "New case")) == [
+      "Verdicts",
+      "0 well named, 2 rightly declined",
+      "0 lucky guesses, 6 too cautious, 8 wrongly accused",
+      "Habits to look out for",
+      "while vs whilst: missed 11 of 11",
+      "; vs :: missed 10 of 10",
+      "among vs amongst: missed 9 of 9",
+      "New case",
+      "Case 1 The Golden Trowel 8 of 8 Credit 0 Fooled by 1 of 4",
+      "Case 3 The Golden Trowel 8 of 8 Credit 38 Fooled by 0 of 5",
+    ]
+
+    rows: List<Text> = [
+      "Case 12  The Paste Tiara    8 of 8  Credit 36  Fooled by 2 of 4",
+      "Case 1   The Golden Trowel  8 of 8  Credit 0   Fooled by 1 of 4",
+      "Case 3   The Golden Trowel  8 of 8  Credit 38  Fooled by 0 of 5",
+    ]
+    expect case_rows(press(game, "b{verdict_keys("ttt122t2")}b", "Credit 36  Fooled")) == rows
+    kill(game)
+    expect case_rows(press(start("--book book"), "b", "New case")) == rows
+  })
+}
+
+test "a case's figure is the same after the game is killed" with scenarios {
+  scenarios.run(main.main, autostart: false, () => {
+    game = start("--book book --case 12")
+    _ = press(game, verdict_keys("ttt122t2"), "Case closed")
+    kill(game)
+    expect case_rows(press(start("--book book"), "b", "New case"))
+      == ["Case 12  The Paste Tiara    8 of 8  Credit 36  Fooled by 2 of 4"]
   })
 }
 

@@ -113,7 +113,7 @@ fn casebook_page(edit app: App, row: Size, width: Size) {
     if at == 0 {
       draw([run("  New case")])
     } else {
-      draw([run("  ")] + casebook.row(app.book, numbers[at - 1], digits))
+      draw([run("  ")] + casebook.row(app.book, numbers[at - 1], digits, width))
     }
   })
 
