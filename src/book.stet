@@ -42,6 +42,22 @@ pub spec fn Book.continues(self, earlier: Book) -> Bool {
   }
 }
 
+pub spec fn Entry.differs_only_in_guises(self, earlier: Entry) -> Bool {
+  Entry { ..self, rulings: earlier.rulings } == earlier
+    and @rulings.size == earlier.rulings.size
+    and every at, ruling in earlier.rulings {
+      Ruling { ..@rulings[at], guise: ruling.guise } == ruling
+    }
+}
+
+pub spec fn Book.differs_only_in_guises(self, earlier: Book) -> Bool {
+  @change_count == earlier.change_count
+    and @entries.keys() == earlier.entries.keys()
+    and every number, entry in earlier.entries {
+      @entries.get(number) is some(now) and now.differs_only_in_guises(entry)
+    }
+}
+
 pub spec fn Book.has_verdicts(self, number: CaseNumber, verdicts: [Verdict]) -> Bool {
   entry = @entries.get(number) else return verdicts.size == 0
   entry.rulings.size == verdicts.size
@@ -109,6 +125,12 @@ pub fn Book.lacks_guises(self, number: CaseNumber) -> Bool {
 
 // Takes a guise for each ruling. This isn't a change, so the case keeps its place in the list.
 pub fn Book.add_guises(edit self, number: CaseNumber, guises: [Guise]) {
+  claim @differs_only_in_guises(old self)
+  claim every at, ruling in @rulings(number) { ruling.guise == guises[at] }
+  claim every other: CaseNumber {
+    other == number or @rulings(other) == (old self).rulings(other)
+  }
+
   for at, edit ruling in @entries[number].rulings { ruling.guise = guises[at] }
 }
 

@@ -37,6 +37,8 @@ pub data Note { text: Document, evidence: Evidence, author: Seat, model: Seat? }
 pub type Guise = own | imitating(Seat)
 
 pub fn Note.guise(self) -> Guise {
+  claim every seat: Seat { (result == :imitating(seat)) == (@model == seat) }
+
   if @model is some(model) { :imitating(model) } else { :own }
 }
 

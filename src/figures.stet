@@ -11,6 +11,14 @@ pub fn credit(entry: Entry) -> Int { entry.rulings.sum(ruling => ruling.outcome.
 pub data Fooling { fooled: Int, imitations: Int }
 
 pub fn fooling(entry: Entry) -> Fooling {
+  claim result.imitations == entry.rulings.count(ruling => ruling.guise is some(:imitating(_)))
+  claim result.fooled == entry.rulings.count(
+    ruling => ruling.verdict is :name(named) and ruling.guise == :imitating(named)
+  )
+
+  // It never counts a note that has no verdict, which would give its answer away.
+  claim 0 <= result.fooled <= result.imitations <= entry.rulings.size
+
   var fooled = 0, imitations = 0
   for ruling in entry.rulings {
     guise = ruling.guise else panic("the book wasn't brought up to date")
