@@ -102,12 +102,14 @@ test "every figure in the casebook matches the tallies that can be reopened" (si
     }
   }
 
+  // The rest of a row and its margins take 48 of the 72 columns.
+  title_room = 72 - 48 - "{changed.max() else 1}".size
   var tallies = List<Text>(), rows = List<Text>()
   for number in changed {
     own = tallies_of(number)
     credit = own.sum(tally => 10 * tally.count(", +10.") + 3 * tally.count(", +3."))
     var player = Player(number, (72, 18), Shelf.book)
-    title = prose(player.press("").cut_text("  case ").0)
+    title = prose(player.press("").cut_text("  case ").0.trim().first_bytes(title_room))
     rows.push("Case {number} {title} {own.size} of 8 Credit {credit} {fooled_figure(own)}")
     tallies += own
   }
