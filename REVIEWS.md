@@ -27,3 +27,31 @@ The owner has since settled all four, and NOTES.md has the rules. The figures ar
 ### Left as it is
 - Looking up a word in wide characters, such as Chinese, pushes its row of zeros out of line with the headings. This has since been fixed.
 - Esc with `[` or a capital `O` right behind it is still read as the start of a key such as an arrow. Neither is a key in the game.
+
+## 2027-01-07: a second review, of the casebook and "Fooled by"
+
+### What was tried
+All play was in the built program, under tmux.
+- Played 1,000 cases in the build from before "Fooled by", and opened that book in today's. Every row matched its case's summary, in the same order, before and after a save. It started in 0.8 s (2.5 s on one core), and in under 0.1 s once saved. The ticket's cases 3 to 6 gave its figures.
+- Sent 20,000 random keys, look-ups and mouse events, at sizes from 1 to 130 columns. Then recounted every figure in the casebook from the 296 tallies that reopened, in 87 cases.
+- Killed the game 100 times during a run of verdicts. The book always reopened with at least the credit that had been shown.
+- Replaced, cut short and removed the book during a game, removed its lock, and started a second game on it. Named it by links and odd paths, and gave a pipe, a device and a folder in its place.
+- Not tried: a book that its user may not write, since the review ran as root.
+
+### Bugs
+None was found.
+
+### What the claims permit
+With all of these faults planted in a copy, the 98 claims still proved. None is in the game, and the tests weren't run on them.
+- A new case opens on a different page if its first note is an imitation. The tests that compare look-alike cases don't run the code that opens a case, either.
+- Needless caution is called "A lucky guess", and `v` then `1` names the fourth writer.
+- A sheet keeps only its latest row, or starts with a row that was never lined up.
+- A row's credit is one too high, and the habits that were lined up are the ones counted as missed.
+- Writers slip nine times in ten.
+
+### For the owner to decide
+Each of these was seen, and is allowed by README.md and NOTES.md. The question at the top of NOTES.md is still open too.
+1. **A damaged book "isn't a casebook".** With one bit changed or the last byte lost, none of 1,000 cases opens, and the game keeps no spare copy. The message is the same as for an unrelated file, so a player might delete it. The older game says the same of a sound book that today's has saved.
+2. **A failed save is tried again only at the next change.** If the eighth verdict says "Not saved" and the disk then recovers, `q` offers only to lose it or go back. Saving it takes a change in another case. Ctrl-C loses it without asking.
+3. **`q` doesn't notice that the book has gone.** Give a verdict, remove the book or copy an earlier one over it, and press `q`. The game quits with no warning, though it held the only copy of that verdict, and one more change would have saved it.
+4. **Esc with `[` right behind it can still cost a verdict.** In case 12, press `v`, then Esc and `[` together, and a second later `1` to read Ashdown's letters. The prompt is still showing, so that accuses Ashdown, and the book now keeps it for good.
