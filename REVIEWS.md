@@ -55,3 +55,24 @@ Each of these was seen, and is allowed by README.md and NOTES.md. The question a
 2. **A failed save is tried again only at the next change.** If the eighth verdict says "Not saved" and the disk then recovers, `q` offers only to lose it or go back. Saving it takes a change in another case. Ctrl-C loses it without asking.
 3. **`q` doesn't notice that the book has gone.** Give a verdict, remove the book or copy an earlier one over it, and press `q`. The game quits with no warning, though it held the only copy of that verdict, and one more change would have saved it.
 4. **Esc with `[` right behind it can still cost a verdict.** In case 12, press `v`, then Esc and `[` together, and a second later `1` to read Ashdown's letters. The prompt is still showing, so that accuses Ashdown, and the book now keeps it for good.
+
+## 2027-01-07: a third review, of permissions, the terminal and scrolling
+
+### What was tried
+All of it was in the built program, and was chosen for what the second review left out.
+- Played on a book, a folder and a lock that its user may not write. Each said "Not saved", and left the book untouched. An unreadable book was refused, and a private one stayed private after a save.
+- Made the system's calls to sync, rename and lock fail, and made syncing slow. Each failure showed "Not saved", the next change made up for a passing one, and a slow save held its tally back.
+- Scrolled through 1,520 pages of 40 cases at 18 rows, and found every line that a tall terminal shows. Checked the quotations in 960 line-ups against the note and letters on the screen: one for each use, in order, and under the right source.
+- Sent pastes, function keys and terminal replies to the verdict prompt, and Esc with each ASCII character right behind it. Only `[` and `O` kept it from closing, as README.md says.
+- Pressed Home, End, Tab and other unlisted keys, and used the mouse, in the casebook and at the prompts for a word and a new case.
+- Suspended and resumed the game, and stopped it with four different signals. Started it with odd arguments, odd values of HOME, pipes and NO_COLOR.
+- Played 3,000 cases in one sitting. By the end a verdict took about 9 ms, and the game used 24 MB.
+
+### Bugs
+None was found.
+
+### For the owner to decide
+Each of these was seen. The second review's four questions are still open too.
+1. **A stalled connection can give a verdict that nobody chose.** In case 12, press `v` and turn the mouse wheel, which sends Esc and `[<65;20;13M`. If 0.1 s passes after the `[`, or 1.2 s after the first `;`, the rest is read as keys. Its `2` accuses Ellery for good, and its `3` turns to Okafor's letters before the tally is shown. End and Ctrl-Right can give a verdict in the same way. The pause was put there on purpose, and should be rare: bursts of 1,500 turns of the wheel never did it, even behind a slow save.
+2. **"Not saved" never says why.** If the book can be written but its `.lock` file can't, the game starts as usual, and then every save fails. Nothing points at the lock, which README.md says "never needs removing". A disk without locks looks the same, as does `--book new/` when there's no such folder.
+3. **The mouse wheel scrolls the summary under "Start a new case?".** NOTES.md says that the keys that scroll do nothing there, and doesn't mention the wheel. It does no harm.
