@@ -1,7 +1,7 @@
 # Notes
 
 ## Open questions about the spec
-- Should "Fooled by 2 of 4" count an unfinished case's notes that have no verdict yet? The ticket says "how many of that case's notes are imitations", but that could tell me whether the next note is one, against rules 6, 14 and 15. So it counts only the notes that have verdicts.
+None.
 
 ## Rules that must always hold
 1. Every count that I'm shown matches the note and the letters that I can read, and the tally leaves out no clue that scores.
@@ -46,6 +46,6 @@
 - Each case's row ends with "Fooled by 2 of 4". The second number counts the imitations, thin or clear, among its notes that have verdicts, and the first those where I named the writer who was imitated. A case with no such note has "0 of 0".
 - "Fooled" starts in the same column in every row. If the longest case number leaves too little room, the titles are cut short, and nothing else is.
 - A book from before that figure gets it for every case as the game starts, and its file stays as it is until the next change. Until then, 1,000 cases may take five seconds to start, and afterward one. No key waits for it.
-- `n` on the summary asks "Start a new case?", with the summary still showing. `y` starts a random case, Esc or `n` goes back, and the game's other keys do nothing, even `q` and those that scroll.
+- `n` on the summary asks "Start a new case?", with the summary still showing. `y` starts a random case, Esc or `n` goes back, and the game's other keys do nothing, even `q` and those that scroll. The mouse wheel may still scroll.
 - Each count starts under its heading, whatever was typed.
 - Esc closes a prompt even if another key comes right behind it. So Alt and a key count as Esc and then that key. README.md gives the limit, for `[` and `O`.
