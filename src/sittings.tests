@@ -83,6 +83,22 @@ test "the casebook outlasts each game, which opens the unfinished case unless to
   })
 }
 
+test "the rest of a stalled key or turn of the wheel gives no verdict" with scenarios {
+  scenarios.run(main.main, autostart: false, () => {
+    game = start("--book book --case 12")
+    _ = press(game, "v", "t too thin")
+    for keys in [escape + "[", each<Text>("<65;20;13M", "4~", "1;5C", "1")] {
+      game.type_text(keys)
+      scenarios.wait(200ms)
+    }
+
+    expect not screen(game).contains("wrote it")
+    expect case_rows(press(game, escape + "b", "New case")) == []
+    game.type_text("q")
+    expect game.wait_for_exit(1s) == 0 and read_file_bytes("book") is none
+  })
+}
+
 test "a second game can't have a book that's in use, by any name, until the first ends"
     with scenarios {
   scenarios.run(main.main, autostart: false, () => {

@@ -248,6 +248,18 @@ test "a verdict can be backed out of, but not given twice or skipped" {
   expect player.press("n").contains("(2 of 8)")
 }
 
+test "in case 12, a verdict is asked about first, and only y gives it" {
+  var player = Player(12)
+  question = player.press("v2")
+  expect question.contains("Name Ellery?")
+  for key in ["3", "t", "\r", "b", "q"] { expect player.press(key) == question }
+
+  expect player.press(escape).contains("v verdict")
+  expect player.press("vt").contains("Declare the evidence too thin?")
+  expect player.press("n").contains("v verdict") and Shelf.book == Book()
+  expect player.press("v3y").contains("  A lucky guess, +3. ")
+}
+
 test "the answer isn't on any page before the verdict" {
   var player = Player(each(1..=3), (80, 60))
   clues = player.app.hearing.evidence().clues
