@@ -12,7 +12,7 @@ import ./shelf { Shelf }
 pub type Page = briefing | letters(Seat) | line_up(word: Text) | worksheet | summary
 
 // A question on the bottom line, which takes the keys until it's answered.
-pub type Prompt = find | verdict | quit | new_case
+pub type Prompt = find | verdict | confirm(Verdict) | quit | new_case
 
 // `cursor` is the position of a token in the note. `casebook_row` is the row that's chosen in the
 // casebook, if that's open. It covers the case, which stays as it was.

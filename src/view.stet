@@ -1,7 +1,7 @@
 // The screen, and what each key does. The note stays at the top, with a page below it.
 import extra/term_ui as ui
 import extra/tui { Style }
-import ./app { App, Page }
+import ./app { App, Page, Prompt }
 import ./casebook
 import ./casefile { CaseNumber, note_count }
 import ./hearing
@@ -24,6 +24,11 @@ const frame_columns = 4
 
 const seat_keys = ['1', '2', '3', '4']
 
+// The question was already open, and the key that's being handled is y.
+spec fn is_yes_to(question: Prompt, app: App) -> Bool {
+  app.prompt == question and last ui.is_pressed(key, _, _) returned true and key == :char('y')
+}
+
 // This runs again after every key, so change the state only inside a handler.
 pub fn show(edit app: App) {
   // No key changes the case or a verdict, until the case is summed up and the player has been asked
@@ -43,10 +48,8 @@ pub fn show(edit app: App) {
       or (last Shelf.save(book) returned :saved and identical(book, app.book))
   }
 
-  // Drawing never tries a verdict out, even on a copy.
-  claim before hearing.Hearing.give(_, _) {
-    last ui.is_pressed(key, _, _) returned true and key is :char('1'..='4' | 't')
-  }
+  // Only y gives a verdict, at the question that names it. Nothing tries one out, even on a copy.
+  claim before hearing.Hearing.give(_, verdict) { is_yes_to(:confirm(verdict), old app) }
 
   // Nor does it compose the case again, to look ahead in it. Only y begins one, or Enter in the
   // casebook.
@@ -87,7 +90,7 @@ fn desk(edit app: App, width: Size) {
   current_page(app, width)
   match app.prompt {
     none => commands(edit app, width)
-    some(:verdict) => verdict_prompt(edit app)
+    some(:verdict | :confirm(_)) => verdict_prompt(edit app)
     some(:quit) => quit_prompt(edit app)
     some(:find) => find_prompt(edit app)
     some(:new_case) => new_case_prompt(edit app)
