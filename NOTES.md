@@ -20,6 +20,7 @@ None.
 14. Every figure on the casebook page matches the tallies that I can reopen.
 15. A reopened case has the same letters, notes, verdicts and sheets, and gives away no more than when I left it.
 16. A casebook from before "Fooled by" loses nothing.
+17. No verdict is given until I press `y` at the question that names it.
 
 ## Other rules
 - A writer slips into the other form of a small habit about one time in ten, and never slips in a striking one. Notes are picked for their evidence, so it's about one in seven in thin notes, and one in 18 in clear ones.

@@ -26,11 +26,14 @@ A writer slips into the other form of a small habit now and then, even in an imi
 | `1` to `4` | Read a writer's letters |
 | `w` | See the counts that you've collected, or the tally after a verdict |
 | `j`, `k`, Page Down, Page Up | Scroll |
-| `v`, then `1` to `4` or `t` | Name the author, or declare the evidence too thin |
+| `v`, then `1` to `4` or `t` | Name the author, or declare the evidence too thin, which asks first |
+| `y`, or `n` or Esc | At that question, give the verdict, or go back to the page without one |
 | `n` | Go on to the next note, the summary or a new case, which asks first |
 | `p` | Go back to the note before, and its tally |
 | `b` | Open the casebook, or go back from it |
 | `?`, `q` | Read the rules, or quit |
+
+At "Name Ellery?" or "Declare the evidence too thin?", only `y` gives the verdict. The page still scrolls, and the game's other keys do nothing.
 
 Esc closes a prompt, unless `[` or a capital `O` comes right behind it, since that can't be told from the start of an arrow key. If the prompt stays open, press Esc again.
 

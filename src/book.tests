@@ -4,7 +4,7 @@ import ./view { Player }
 with Shelf = FakeShelf {}
 
 test "a case enters the book with its first row or its first verdict, and by nothing else" {
-  (keys, is_entered) = each(("/till\r", true), ("vt", true), ("1/zebra\rw?v", false))
+  (keys, is_entered) = each(("/till\r", true), ("vty", true), ("1/zebra\rw?v", false))
   var player = Player(12)
   _ = player.press(keys)
   expect player.app.book.entries.has(12) == is_entered
@@ -12,7 +12,7 @@ test "a case enters the book with its first row or its first verdict, and by not
 
 test "the book keeps each verdict with the sheet that it had, and the next note's sheet" {
   var player = Player(12)
-  _ = player.press("/till\rvt/among\rn/perhaps\r")
+  _ = player.press("/till\rvty/among\rn/perhaps\r")
   book = player.app.book
   [ruling] = book.rulings(12) else panic("{book.rulings(12)}")
   expect ruling.verdict == :too_thin and ruling.outcome == :rightly_declined
@@ -22,7 +22,7 @@ test "the book keeps each verdict with the sheet that it had, and the next note'
 
 test "the book keeps whom each note imitates, once it has a verdict" {
   var player = Player(12)
-  _ = player.press("vtn".repeat(6) + "/while\r")
+  _ = player.press("vtyn".repeat(6) + "/while\r")
   expect player.app.book.rulings(12).map(ruling => ruling.guise)
     == [:own, :own, :own, :imitating(0), :imitating(0), :imitating(1)]
 }
@@ -46,7 +46,7 @@ test "a row or a verdict brings its case to the front" {
 }
 
 test "an unfinished case reopens on the sheet of its first note without a verdict" {
-  (played, onward) = each(("/till\r", "w"), ("vt", "n"), ("/till\rvtn/perhaps\rp1", "n"))
+  (played, onward) = each(("/till\r", "w"), ("vty", "n"), ("/till\rvtyn/perhaps\rp1", "n"))
   var player = Player(12)
   _ = player.press(played)
   var again = Player(12, book: player.app.book)
@@ -58,7 +58,7 @@ test "an unfinished case reopens on the sheet of its first note without a verdic
 
 test "a finished case reopens on its summary, and can't be played again" {
   var player = Player(2)
-  summary = player.press("vtn".repeat(8))
+  summary = player.press("vtyn".repeat(8))
   var again = Player(2, book: player.app.book)
   expect again.press("") == summary
   for _ in 0..8 { expect again.press("pv") == player.press("p") }
@@ -68,7 +68,7 @@ test "a finished case reopens on its summary, and can't be played again" {
 
 test "a case that isn't in the book opens on the rules, and a new case keeps the book" {
   var player = Player(2)
-  expect player.press("vtn".repeat(8) + "ny").contains("The margin is 2 points.")
+  expect player.press("vtyn".repeat(8) + "ny").contains("The margin is 2 points.")
   expect player.app.book.verdicts(2).size == 8
   var other = Player(12, book: player.app.book), fresh = Player(12)
   expect other.press("") == fresh.press("")

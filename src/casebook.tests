@@ -12,14 +12,14 @@ pub fn contents(screen: Str) -> List<Text> {
 // Three verdicts into case 12.
 fn first_sitting() -> Player {
   var player = Player(12, (72, 18))
-  _ = player.press("/till\rvtn/perhaps\rv1nv3")
+  _ = player.press("/till\rvtyn/perhaps\rv1ynv3y")
   player
 }
 
 // And then on the summary of case 2.
 fn second_sitting() -> Player {
   var player = Player(2, (72, 18), first_sitting().app.book)
-  _ = player.press("vtn".repeat(8))
+  _ = player.press("vtyn".repeat(8))
   player
 }
 
@@ -66,7 +66,7 @@ pub fn case_rows(screen: Str) -> List<Text> {
 }
 
 // The keys that give these verdicts, each of which is a writer's number or t.
-pub fn verdict_keys(verdicts: Str) -> Text { verdicts.char_list().map(key => "v{key}n").join("") }
+pub fn verdict_keys(verdicts: Str) -> Text { verdicts.char_list().map(key => "v{key}yn").join("") }
 
 test "a row ends with how many imitations were put down to the writer who was imitated" {
   (number, verdicts, row) = each(
@@ -84,7 +84,7 @@ test "an unfinished case's figure counts a note only once it has a verdict" {
   figures = ["0 of 0", "0 of 0", "0 of 0", "0 of 0", "1 of 1", "1 of 2", "2 of 3"]
   for at, key in "ttt122t".char_list() {
     expect case_rows(player.press("b"))[0].ends_with("Fooled by {figures[at]}")
-    _ = player.press("bv{key}n")
+    _ = player.press("bv{key}yn")
   }
 }
 
@@ -139,7 +139,7 @@ test "Enter opens the chosen case, which doesn't change the casebook" {
 
 test "b or Esc goes back to the same note, page, cursor and scroll" {
   var player = first_sitting()
-  before = player.press(each("1jj", "pp{right}j", "n/the\r" + page_down, "nvt".repeat(5) + "njj"))
+  before = player.press(each("1jj", "pp{right}j", "n/the\r" + page_down, "nvty".repeat(5) + "njj"))
   expect player.press("b" + down + "jk" + page_down).contains("Casebook")
   expect player.press(each("b", escape)) == before
 }
@@ -148,15 +148,15 @@ test "a case opens at the top of its page, however far the last one was scrolled
   var player = Player(3, (72, 18), second_sitting().app.book)
   (keys, top) = each<(Text, Text)>(
     ("jjb\r", "You are the court's"),
-    ("vtn".repeat(8) + "jjb{down}\r", "Case closed"),
-    ("vtn".repeat(8) + "jjb{down}{down}\r", "Case closed"),
+    ("vtyn".repeat(8) + "jjb{down}\r", "Case closed"),
+    ("vtyn".repeat(8) + "jjb{down}{down}\r", "Case closed"),
   )
   expect prose(player.press(keys)).contains(top)
 }
 
 test "b doesn't open the casebook from a prompt" {
   var player = Player(2)
-  expect not player.press(each("v", "/", "vtn".repeat(8) + "n") + "b").contains("Casebook")
+  expect not player.press(each("v", "vt", "/", "vtyn".repeat(8) + "n") + "b").contains("Casebook")
 }
 
 test "the keys that play a case do nothing in the casebook" {

@@ -35,7 +35,7 @@ fn keys_for(turn: Turn) -> Text {
     if ((turn.looked_up >> at) & 1) == 1 { keys.add("/{word}\r") }
   }
 
-  if turn.verdict is some(choice) { keys.add(["v1", "v2", "v3", "v4", "vt"][choice % 5]) }
+  if turn.verdict is some(choice) { keys.add(["v1y", "v2y", "v3y", "v4y", "vty"][choice % 5]) }
   keys + "wn"
 }
 

@@ -56,7 +56,7 @@ fn Triplets.new(
 
   expect triplets.hints() == []
   for _ in 0..position {
-    for keys in ["v", "t", "n"] { expect triplets.hints_after(keys) == [] }
+    for keys in ["v", "t", "y", "n"] { expect triplets.hints_after(keys) == [] }
   }
 
   triplets
@@ -118,12 +118,15 @@ test "no page or prompt tells whether a note is thin, or who leads, until its ve
     expect triplets.hints_after(keys) == []
   }
 
-  for size in [(60, 12), (72, 18), (120, 60)] {
-    for edit world in triplets.worlds { world.session.resize(size) }
-    expect triplets.hints() == []
+  for keys in ["", "1", "nv2", "nv3", "nv4", "nvt"] {
+    expect triplets.hints_after(keys) == []
+    for size in [(60, 12), (72, 18), (120, 60)] {
+      for edit world in triplets.worlds { world.session.resize(size) }
+      expect triplets.hints() == []
+    }
   }
 
-  expect triplets.hints_after("t") != []
+  expect triplets.hints_after("y") != []
 }
 
 test "no keys bring out such a hint, in any case or on any screen" (
@@ -140,12 +143,12 @@ test "no keys bring out such a hint, in any case or on any screen" (
   var rng = random.new(number)
   var triplets = Triplets(Case(number), position, size, (_, _) => Form.all[rng.below(2)])
   for choice in choices {
-    // Any other key here would give the verdict.
-    if triplets.real().app.prompt == :verdict { expect triplets.hints_after(escape) == [] }
-
     events = triplets.real().session.active_events()
     expect triplets.worlds.all(world => world.session.active_events() == events)
     event = events[choice % events.size]
+
+    // That would give the verdict.
+    if event is :key(:char('y'), _) and triplets.real().app.prompt is some(:confirm(_)) { continue }
 
     // That would leave the altered case.
     if event is :key(:enter, _) and triplets.real().app.casebook_row is not none { continue }
@@ -163,7 +166,7 @@ test "in case 12, the verdict prompt is the same on thin notes and clear ones" {
   for _ in case.notes {
     world.session.send_keys("v")
     prompts.push_unique(world.screen()[23])
-    world.session.send_keys("tn")
+    world.session.send_keys("tyn")
   }
 
   expect prompts.size == 1 and prompts[0].any(part => part.text.contains("t too thin"))

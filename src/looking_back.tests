@@ -12,7 +12,7 @@ pub fn labels(screen: Str) -> List<Text> {
 
 test "p shows the tally as it was at the verdict, and nothing there changes the book" {
   var player = Player(12)
-  tally = player.press("/till\rvt")
+  tally = player.press("/till\rvty")
   sheet = player.press("n/perhaps\rw")
   book = player.app.book
   expect tally.contains("(1 of 8)") and tally.contains("Rightly declined, +10")
@@ -28,13 +28,13 @@ test "p shows the tally as it was at the verdict, and nothing there changes the 
 
 test "p on note 1 doesn't even turn the page" {
   var player = Player(12)
-  letters = player.press(each("", "vt", "vtnp") + "1j")
+  letters = player.press(each("", "vty", "vtynp") + "1j")
   expect player.press("p") == letters
 }
 
 test "p goes from the summary to note 1, and n back again, with the whole case's credit on top" {
   var player = Player(2)
-  summary = player.press("vtn".repeat(8))
+  summary = player.press("vtyn".repeat(8))
   for note in reverse 1..9 {
     screen = player.press("p")
     expect screen.contains("({note} of 8)") and screen.contains("Credit 38")
@@ -48,6 +48,6 @@ test "p goes from the summary to note 1, and n back again, with the whole case's
 
 test "the smallest screen shows p among all of its key hints" {
   var player = Player(12, (72, 18))
-  screen = player.press(each("", "vt", "vtn", "vtn".repeat(8), "vtn".repeat(8) + "p"))
+  screen = player.press(each("", "vty", "vtyn", "vtyn".repeat(8), "vtyn".repeat(8) + "p"))
   expect screen.contains("p back") and screen.trim_end().ends_with("q quit")
 }

@@ -43,7 +43,7 @@ test "it says so if there's no terminal" {
 test "--case chooses the case, and q quits at once after a verdict" {
   run_as_written()
   Env.arguments = ["--case", "12"]
-  Stdin.after(1s, "vt")
+  Stdin.after(1s, "vty")
   Stdin.after(2s, "q")
   Stdin.after(3s, "\x03")
   expect main() == 0 and Stdout.out.contains("case 12")
@@ -68,7 +68,7 @@ test "Esc closes every prompt, even if the next key arrives with it" {
   run_as_written()
   Env.arguments = ["--case", "12"]
   Fs.free_bytes = 0  // so that q asks first
-  Stdin.after(1s, each("v", "/", "/till\rq"))
+  Stdin.after(1s, each("v", "v2", "/", "/till\rq"))
   Stdin.after(2s, "\x1b{each(1..=4)}")
   Stdin.after(3s, "\x03")
   expect main() == 130 and Stdout.out.contains("Letter 1 of 3")
@@ -77,7 +77,7 @@ test "Esc closes every prompt, even if the next key arrives with it" {
 test "Esc backs out of a new case, and Ctrl-C still ends the program while it asks" {
   run_as_written()
   Env.arguments = ["--case", "2"]
-  Stdin.after(1s, "vtn".repeat(8) + "n")
+  Stdin.after(1s, "vtyn".repeat(8) + "n")
   (keys, exit_code) = each(("\x1bq", 0), ("q", 130))
   Stdin.after(2s, keys)
   Stdin.after(3s, "\x03")

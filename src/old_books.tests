@@ -43,10 +43,13 @@ fn played(sittings: [(Int, Text)]) -> Book {
 
 test "an old book becomes the one that the same keys give today" {
   (saved, sittings) = each<(Str, List<(Int, Text)>)>(
-    (finished, [(3, "vtn".repeat(8)), (1, "v3n".repeat(8))]),
+    (finished, [(3, "vtyn".repeat(8)), (1, "v3yn".repeat(8))]),
     (
       unfinished,
-      [(2, "/while\r/among\r/perhaps\r"), (12, "/till\rvtn/perhaps\rv1nv3nv1n/while\r/on\r/;\r")],
+      [
+        (2, "/while\r/among\r/perhaps\r"),
+        (12, "/till\rvtyn/perhaps\rv1ynv3ynv1yn/while\r/on\r/;\r"),
+      ],
     ),
   )
   earlier = decoded(old_file(saved))

@@ -88,7 +88,7 @@ test "reading the screen is enough for full credit, and every count on it is rig
     scores = letters.map(text => points(note, text))
     ranked = scores.sorted()
     leader = scores.find(ranked[3]) else panic("nobody has the top score")
-    tally = desk.press(if ranked[3] - ranked[2] >= 2 { "v{leader + 1}" } else { "vt" })
+    tally = desk.press(if ranked[3] - ranked[2] >= 2 { "v{leader + 1}y" } else { "vty" })
 
     counted = check_counts(tally, texts)
     expect used.all(((word, _)) => counted.has(word))
@@ -178,7 +178,7 @@ test "in any case, the tally ticks the clues that score, and names those that de
   tabs = desk.press("").first_where(line => line.ends_with("? rules  b book")) else panic("no tabs")
   ["1", a, "2", b, "3", c, "4", d, ..] = tabs.words().list() else panic("no names in {tabs}")
   for verdict in verdicts {
-    tally = desk.press(["v1", "v2", "v3", "v4", "vt"][verdict])
+    tally = desk.press(["v1y", "v2y", "v3y", "v4y", "vty"][verdict])
     note = leanings(read_note(tally))
     scoring = letters.map(writer => shared_forms(note, writer))
     expect ticked_forms(tally) == scoring
@@ -231,7 +231,7 @@ test "in any case, the summary counts each habit that a writer's letters lean ag
   set_time_limit(120s)
   var desk = Desk { app: App(number, Book()), session: ui.Session.new((72, 70)) }
   letters = ["1", "2", "3", "4"].map(key => read_letters(desk.press(key)))
-  screen = desk.press("vtn".repeat(8)).filter(line => not line.is_empty())
+  screen = desk.press("vtyn".repeat(8)).filter(line => not line.is_empty())
   entries = screen[..screen.size - 1].split_where(line => line.contains(", known for ")).list()
   expect entries.size == 5
   for seat, entry in entries[1..] {

@@ -33,7 +33,7 @@ fn Twins.new(case: Case, position: Position, author: Seat, model: Seat?) -> Twin
 
   expect twins.look_alike()
   for _ in 0..position {
-    expect twins.look_alike_after("vt") and twins.look_alike_after("n")
+    expect twins.look_alike_after("vty") and twins.look_alike_after("n")
   }
 
   twins
@@ -74,7 +74,11 @@ test "no page or prompt depends on a note's author or model, until its verdict" 
     expect twins.look_alike_after(keys)
   }
 
-  expect not twins.look_alike_after("t")
+  for choice in ["1", "2", "3", "4", "t"] {
+    for keys in [choice, "n", "v"] { expect twins.look_alike_after(keys) }
+  }
+
+  expect not twins.look_alike_after("ty")
 }
 
 test "no keys bring out a secret before the verdict, in any case" (
@@ -89,12 +93,12 @@ test "no keys bring out a secret before the verdict, in any case" (
   Shelf.is_broken = saving_fails
   var twins = Twins(Case(number), position, author, model)
   for choice in choices {
-    // Any other key here would give the verdict.
-    if twins.real.app.prompt == :verdict { expect twins.look_alike_after(escape) }
-
     events = twins.real.session.active_events()
     expect events == twins.other.session.active_events()
     event = events[choice % events.size]
+
+    // That would give the verdict.
+    if event is :key(:char('y'), _) and twins.real.app.prompt is some(:confirm(_)) { continue }
 
     // That would leave the altered case.
     if event is :key(:enter, _) and twins.real.app.casebook_row is not none { continue }

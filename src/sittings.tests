@@ -45,7 +45,7 @@ test "however the game ends, it reopens where it was" with scenarios {
   scenarios.run(main.main, autostart: false, settings: ["HOME=/home/jo"], () => {
     book = each("", "--book new/folder/book")
     game = start("--case 12 {book}")
-    _ = press(game, "/till\rvtn/perhaps\r", "perhaps vs maybe")
+    _ = press(game, "/till\rvtyn/perhaps\r", "perhaps vs maybe")
     match each(0..5) {
       0 => game.type_text("q")
       1 => game.type_text("\x03")
@@ -65,12 +65,12 @@ test "the casebook outlasts each game, which opens the unfinished case unless to
     with scenarios {
   scenarios.run(main.main, autostart: false, () => {
     first = start("--book book --case 12")
-    _ = press(first, "/till\rvtn/perhaps\rv1", "A lucky guess, +3")
-    _ = press(first, "nv3", "Wrongly accused, +0")
+    _ = press(first, "/till\rvtyn/perhaps\rv1y", "A lucky guess, +3")
+    _ = press(first, "nv3y", "Wrongly accused, +0")
     kill(first)
 
     second = start("--book book --case 2")
-    casebook = press(second, "vtn".repeat(8) + "b", "perhaps vs maybe: missed 6 of 7")
+    casebook = press(second, "vtyn".repeat(8) + "b", "perhaps vs maybe: missed 6 of 7")
     kill(second)
 
     third = start("--book book")
@@ -105,7 +105,7 @@ test "a second game can't have a book that's in use, by any name, until the firs
     main_host()
       .run_function(() => file_details.make_symlink("book", "link") catch e { panic("{e}") })
     game = start("--book book --case 1")
-    _ = press(game, each("/zebra\r", "vt") + "b", "New case")
+    _ = press(game, each("/zebra\r", "vty") + "b", "New case")
     before = read_file_bytes("book")
     set_disk_fault(each<scenarios.DiskFault>(:ok, :error), optional: true)
     for path in ["book", "./book", "link"] {
@@ -146,7 +146,7 @@ test "after a save fails, play goes on, and the next change saves it all" with s
     if is_from_start { set_disk_fault(fault) }
     game = start("--book in/book --case 12")
     if not is_from_start { set_disk_fault(fault) }
-    expect press(game, "vt", "Rightly declined, +10").contains("Not saved")
+    expect press(game, "vty", "Rightly declined, +10").contains("Not saved")
     _ = press(game, "q", "Quit without saving?")
     _ = press(game, escape, "n next note")
     set_disk_fault(:ok)
@@ -162,13 +162,13 @@ test "after a save fails, play goes on, and the next change saves it all" with s
 
 test "a save doesn't overwrite other work that was put in the book's place" with scenarios {
   scenarios.run(main.main, autostart: false, () => {
-    (number, keys) = each((2, "vt"), (12, "v1"), (12, "/till\r"))
+    (number, keys) = each((2, "vty"), (12, "v1y"), (12, "/till\r"))
     _ = press(start("--book other --case {number}"), keys + "b", "New case")
     other = read_file_bytes("other") else panic("it wasn't saved")
     game = start("--book book --case 12")
     for contents in [other, copy "hello".bytes] {
       write_file("book", contents)
-      expect press(game, "vtb", "New case").contains("Not saved")
+      expect press(game, "vtyb", "New case").contains("Not saved")
         and read_file_bytes("book") == contents
       _ = press(game, "bn", "v verdict")
     }
@@ -181,7 +181,7 @@ test "an old book is left alone until a change, and then saved with all its work
     game = start("--book book")
     expect screen(game).contains("(5 of 8)") and labels(screen(game)) == ["; vs :"]
     expect read_file_bytes("book") == old_file(unfinished)
-    expect not press(game, "vt", "wrote it").contains("Not saved")
+    expect not press(game, "vty", "wrote it").contains("Not saved")
     casebook = press(game, "b", "New case")
     scenarios.power_loss()
 
@@ -234,13 +234,13 @@ test "a save doesn't overwrite an old book that has other verdicts on the same n
     with scenarios {
   scenarios.run(main.main, autostart: false, () => {
     game = start("--book book --case 3")
-    _ = press(game, "vtn".repeat(8), "Case closed")
+    _ = press(game, "vtyn".repeat(8), "Case closed")
     kill(game)
 
     again = start("--book book --case 1")
-    _ = press(again, "v3n".repeat(7), "(8 of 8)")
+    _ = press(again, "v3yn".repeat(7), "(8 of 8)")
     write_file("book", old_file(finished))
-    (keys, is_same) = each(("v3", true), ("v2", false))
+    (keys, is_same) = each(("v3y", true), ("v2y", false))
     expect press(again, keys, "wrote it").contains("Not saved") != is_same
     expect (read_file_bytes("book") == old_file(finished)) != is_same
   })
@@ -254,7 +254,7 @@ test "whatever fails, a tally that was shown without a warning is in the book" w
     simulate(
       () => for note in 1..=2 {
         if game.exit_code() is not none { break }
-        game.type_text("nvt")
+        game.type_text("nvty")
         scenarios.wait(1s)
         page = screen(game)
         if page.contains("Credit {10 * note}") and not page.contains("Not saved") {

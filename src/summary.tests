@@ -8,7 +8,7 @@ import ./view { Player, prose }
 with Shelf = FakeShelf {}
 
 fn keys_for(verdict: Verdict) -> Text {
-  if verdict is :name(seat) { "v{seat + 1}" } else { "vt" }
+  if verdict is :name(seat) { "v{seat + 1}y" } else { "vty" }
 }
 
 fn expected_outcome(note: Note, verdict: Verdict) -> (Str, Int) {
@@ -79,7 +79,7 @@ fn true_entries(writer: Writer) -> List<Text> {
 test "the summary lists the habits that each writer had from the start" (number: CaseNumber) {
   set_time_limit(120s)
   var player = Player(number, (72, 60))
-  screen = prose(player.press("vtn".repeat(8)))
+  screen = prose(player.press("vtyn".repeat(8)))
   for writer in Case(number).cast.writers {
     expect true_entries(writer).any(entry => screen.contains(entry))
   }
@@ -88,7 +88,7 @@ test "the summary lists the habits that each writer had from the start" (number:
 // The summary's lines, without the title bar, the tabs, the key hints or blank lines.
 fn summary_of(number: CaseNumber) -> List<Text> {
   var player = Player(number, (80, 60))
-  lines = player.press("vtn".repeat(8)).lines().map(line => Text(line.trim()))
+  lines = player.press("vtyn".repeat(8)).lines().map(line => Text(line.trim()))
   lines[2..lines.size - 1].filter(line => not line.is_empty())
 }
 
@@ -118,7 +118,7 @@ test "in case 3, Corvin and Okafor slipped, and the smallest screen scrolls to b
   expect summary.count(line => line.contains("Slipped")) == 2
 
   var player = Player(3, (72, 18))
-  screen = player.press("vtn".repeat(8) + "jjjj")
+  screen = player.press("vtyn".repeat(8) + "jjjj")
   expect screen.contains(corvin) and screen.contains(okafor)
 }
 
@@ -147,7 +147,7 @@ test "in case 2, nobody's letters lean against a habit" {
 
 test "no other page tells of a slip, even after the summary" {
   var player = Player(1, (80, 60))
-  _ = player.press(each("", "vt", "vtn".repeat(8)))
+  _ = player.press(each("", "vty", "vtyn".repeat(8)))
   for keys in ["?", "1", "2", "3", "4", "/though\r", "w"] {
     expect not player.press(keys).contains("Slipped")
   }

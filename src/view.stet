@@ -4,7 +4,7 @@ import extra/tui { Style }
 import ./app { App, Page, Prompt }
 import ./casebook
 import ./casefile { CaseNumber, note_count }
-import ./hearing
+import ./hearing { Verdict }
 import ./layout { Line, bold, dim, run }
 import ./line_up
 import ./pages { token_style, writer_style }
@@ -51,11 +51,13 @@ pub fn show(edit app: App) {
   // Only y gives a verdict, at the question that names it. Nothing tries one out, even on a copy.
   claim before hearing.Hearing.give(_, verdict) { is_yes_to(:confirm(verdict), old app) }
 
-  // Nor does it compose the case again, to look ahead in it. Only y begins one, or Enter in the
-  // casebook.
+  // Nor does it compose the case again, to look ahead in it. Only y at "Start a new case?" begins
+  // one, or Enter in the casebook.
   claim before casefile.Case.new(_) {
-    last ui.is_pressed(key, _, _) returned true
-      and (key == :char('y') or (key == :enter and (old app).casebook_row is not none))
+    is_yes_to(:new_case, old app)
+      or (last ui.is_pressed(key, _, _) returned true
+        and key == :enter
+        and (old app).casebook_row is not none)
   }
 
   ui.with_size((columns, rows) => {
@@ -90,7 +92,8 @@ fn desk(edit app: App, width: Size) {
   current_page(app, width)
   match app.prompt {
     none => commands(edit app, width)
-    some(:verdict | :confirm(_)) => verdict_prompt(edit app)
+    some(:verdict) => verdict_prompt(edit app)
+    some(:confirm(verdict)) => confirm_prompt(edit app, verdict)
     some(:quit) => quit_prompt(edit app)
     some(:find) => find_prompt(edit app)
     some(:new_case) => new_case_prompt(edit app)
@@ -242,16 +245,23 @@ fn verdict_prompt(edit app: App) {
 
   draw(choices + [run("  t too thin", bold), run("  Esc back", dim)])
   for seat, key in seat_keys {
-    invariant if app.is_saved {
-      ((old app).is_saved and identical(app.book, old app.book))
-        or (last Shelf.save(book) returned :saved and identical(book, app.book))
-    }
-
-    if ui.is_pressed(:char(key)) { app.give(:name(seat)) }
+    if ui.is_pressed(:char(key)) { app.ask(:confirm(:name(seat))) }
   }
 
-  if ui.is_pressed(:char('t')) { app.give(:too_thin) }
+  if ui.is_pressed(:char('t')) { app.ask(:confirm(:too_thin)) }
   if ui.is_pressed(:escape) { app.close_prompt() }
+}
+
+// If the input stalls inside a key such as End, or a turn of the wheel, its digits arrive as keys.
+fn confirm_prompt(edit app: App, verdict: Verdict) {
+  question = match verdict {
+    :name(seat) => "Name {app.hearing.cast().writers[seat].surname}?"
+    :too_thin => "Declare the evidence too thin?"
+  }
+
+  key_hints([(question, ""), ("y", "yes"), ("n Esc", "back")])
+  if ui.is_pressed(:char('y')) { app.give(verdict) }
+  if ui.is_pressed(:escape) or ui.is_pressed(:char('n')) { app.close_prompt() }
 }
 
 fn quit_key(edit app: App) {

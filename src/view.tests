@@ -50,7 +50,7 @@ test "the rules say that writers slip, and that credit goes by the visible count
 
 test "in case 93, an imitator's slips make note 3 thin, and declining it earns 10" {
   var player = Player(93, (80, 60))
-  screen = player.press("vtnvtnvt")
+  screen = player.press("vtynvtynvty")
   expect prose(screen)
     .contains("Rightly declined, +10. Kitty Okafor wrote it, imitating Cora Corvin.")
   expect cells(screen, "Points") == ["4", "2", "2", "3"]
@@ -94,7 +94,7 @@ test "j scrolls to the last letter, and another page starts at the top" {
 
 test "on the smallest screen, either pair of keys scrolls past every line of a page, and back" {
   (forward, back) = each(("j", "k"), (page_down, page_up))
-  keys = each("?", "1", "/the\r", "vt", "vtn".repeat(8))
+  keys = each("?", "1", "/the\r", "vty", "vtyn".repeat(8))
   var player = Player(12, (72, 18))
   top = player.press(keys)
   var seen = prose(top)
@@ -243,7 +243,7 @@ test "a verdict can be backed out of, but not given twice or skipped" {
   expect player.press("nv").contains("t too thin")
   _ = player.press(escape)
   expect player.app.hearing.at == 0 and player.app.hearing.verdicts.is_empty()
-  _ = player.press("v2vtv3")
+  _ = player.press("v2yvtyv3y")
   expect player.app.hearing.verdicts == [:name(1)]
   expect player.press("n").contains("(2 of 8)")
 }
@@ -260,6 +260,47 @@ test "in case 12, a verdict is asked about first, and only y gives it" {
   expect player.press("v3y").contains("  A lucky guess, +3. ")
 }
 
+test "the question names the verdict that y gives, and shows its keys" {
+  (key, question, verdict) = each<(Str, Str, Verdict)>(
+    ("1", "Name Ashdown?", :name(0)),
+    ("2", "Name Ellery?", :name(1)),
+    ("3", "Name Okafor?", :name(2)),
+    ("4", "Name Quill?", :name(3)),
+    ("t", "Declare the evidence too thin?", :too_thin),
+  )
+  var player = Player(12, (72, 18))
+  expect prose(player.press("v{key}")).ends_with("{question} y yes n Esc back")
+  _ = player.press("y")
+  expect Shelf.book.verdicts(12) == [verdict]
+}
+
+test "at that question, n or Esc goes back, the page scrolls, and other keys do nothing" {
+  var player = Player(12, (72, 18))
+  page = player.press("1")
+  question = player.press(each("v2", "vt"))
+  var keys: List<Text> = ["\r", "\t", left, right, "\x1b[200~y\x1b[201~"]
+  for char in ' '..='~' {
+    if char is not 'y' | 'n' | 'j' | 'k' { keys.push("{Char(char)}") }
+  }
+
+  for key in keys + [up, down] {
+    expect player.press(key) == question and not player.session.has_quit()
+  }
+
+  for (forward, back) in [("j", "k"), (page_down, page_up)] {
+    expect player.press(forward) != question and player.press(back) == question
+  }
+
+  expect player.press(each("n", escape)) == page and Shelf.book == Book()
+}
+
+test "y gives no verdict while the screen is too small to show the question" {
+  var player = Player(12)
+  _ = player.press("v2")
+  player.session.resize((60, 12))
+  expect player.press("y").contains("Please enlarge") and Shelf.book == Book()
+}
+
 test "the answer isn't on any page before the verdict" {
   var player = Player(each(1..=3), (80, 60))
   clues = player.app.hearing.evidence().clues
@@ -271,14 +312,14 @@ test "the answer isn't on any page before the verdict" {
 test "the tally stars the clues that weren't lined up before the verdict" {
   var player = Player(1, (80, 60))
   clues = player.app.hearing.evidence().clues.filter(clue => clue.matters())
-  screen = player.press("/{clues[0].habit.usual}\rvt/{clues[1].habit.usual}\rw")
+  screen = player.press("/{clues[0].habit.usual}\rvty/{clues[1].habit.usual}\rw")
   expect screen.lines().count(line => line.contains(" vs ") and line.contains(" * "))
     == clues.size - 1
 }
 
 test "a case ends with a summary, and then another begins" {
   var player = Player(5)
-  screen = player.press("vtn".repeat(8))
+  screen = player.press("vtyn".repeat(8))
   thin = Case(5).notes.count(note => note.evidence.finding() is none)
   expect screen.contains("Case closed: {10 * thin + 3 * (8 - thin)} of 80.")
   expect screen.count("Rightly declined") == thin and screen.count("Too cautious") == 8 - thin
@@ -289,7 +330,7 @@ fn above_bottom_line(screen: Str) -> Str { screen.trim_end().cut_last('\n').0 }
 
 test "n on the summary asks first, and n or Esc goes back to it" {
   var player = Player(2, each((80, 24), (72, 18)))
-  summary = player.press("vtn".repeat(8) + each("", "j"))
+  summary = player.press("vtyn".repeat(8) + each("", "j"))
   question = player.press("n")
   expect question.contains("Start a new case?") and not summary.contains("Start a new case?")
   expect above_bottom_line(question) == above_bottom_line(summary)
@@ -299,7 +340,7 @@ test "n on the summary asks first, and n or Esc goes back to it" {
 test "the game's other keys do nothing while it asks about a new case" {
   // The summary is scrolled partway, so that it could move in either direction.
   var player = Player(2, (72, 18))
-  question = player.press("vtn".repeat(8) + "jn")
+  question = player.press("vtyn".repeat(8) + "jn")
   var keys: List<Text> = ["\r", "\t", up, down, left, right, page_up, page_down]
   for char in ' '..='~' {
     if char is not 'y' | 'n' { keys.push("{Char(char)}") }
@@ -312,7 +353,7 @@ test "the game's other keys do nothing while it asks about a new case" {
 
 test "however often n is pressed, the summary isn't lost, and y alone doesn't lose it" {
   var player = Player(2)
-  screen = player.press("vtn".repeat(8) + "y" + "n".repeat(each(0..6)))
+  screen = player.press("vtyn".repeat(8) + "y" + "n".repeat(each(0..6)))
   expect screen.contains("case 2 ") and screen.contains("Case closed: 38 of 80.")
 }
 
@@ -325,7 +366,7 @@ test "case 12 has the row that README.md quotes" {
 
 test "declining every note of case 12 is right for notes 1, 2 and 4" {
   var player = Player(12)
-  screen = prose(player.press("vtn".repeat(8)))
+  screen = prose(player.press("vtyn".repeat(8)))
   expect screen.contains("Case closed: 45 of 80.")
   expect [1, 2, 4].all(note => screen.contains("Note {note} Rightly declined"))
   expect screen.count("Rightly declined") == 3
@@ -334,14 +375,14 @@ test "declining every note of case 12 is right for notes 1, 2 and 4" {
 test "the title bar adds up the credit as it's earned" {
   var player = Player(12)
   expect prose(player.press("")).contains("case 12 Credit 0 ")
-  for (keys, credit) in [("vt", 10), ("nvt", 20), ("nvt", 23), ("nvt", 33), ("n", 33)] {
+  for (keys, credit) in [("vty", 10), ("nvty", 20), ("nvty", 23), ("nvty", 33), ("n", 33)] {
     expect prose(player.press(keys)).contains("case 12 Credit {credit} ")
   }
 }
 
 // Keys that make a change, and end on each kind of page.
 fn each_page() -> Text {
-  each("/till\r", "/till\rw", "vt", "vtn", "vt1", "vt?", "vtb", "vtn".repeat(8), "vtb\r")
+  each("/till\r", "/till\rw", "vty", "vtyn", "vty1", "vty?", "vtyb", "vtyn".repeat(8), "vtyb\r")
 }
 
 test "q quits at once if everything is saved" {
@@ -370,17 +411,17 @@ test "the title bar has room for the warning beside the longest number" {
   Shelf.is_broken = true
   number = Int.max_value() - each(0..8)
   var player = Player(number, (72, 18))
-  screen = prose(player.press("vtn".repeat(8)))
+  screen = prose(player.press("vtyn".repeat(8)))
   expect screen.contains("case {number} Not saved Credit {player.app.hearing.credit()} ")
 }
 
 test "only the next change tries again, and it saves what's outstanding from another case too" {
   Shelf.is_broken = true
   var player = Player(12)
-  _ = player.press("vt")
+  _ = player.press("vty")
   Shelf.is_broken = false
   expect player.press("/till\rn/zebra\rb\r").contains("Not saved") and Shelf.book == Book()
-  expect not player.press("vt").contains("Not saved")
+  expect not player.press("vty").contains("Not saved")
   expect Shelf.book == player.app.book and Shelf.book.verdicts(12) == [:too_thin]
 }
 

@@ -79,7 +79,7 @@ fn play(note: Int, time_to_start: Duration) {
   press(terminal, edit screen, "b", "while vs whilst: missed {missed} of {missed}", 500ms)
   press(terminal, edit screen, "\x1b[B".repeat(101), "Case 1901", 5s)
   if not screen.frame(0).text().contains("Credit 24  Fooled by 0 of ") { panic("it has no figure") }
-  press(terminal, edit screen, "bvt", "wrote it", 1s)
+  press(terminal, edit screen, "bvty", "wrote it", 1s)
   press(terminal, edit screen, "b\x1b[B\x1b[B\r", "Case closed", 1s)
   if screen.frame(0).text().contains("Not saved") { panic("it didn't save") }
 

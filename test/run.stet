@@ -36,7 +36,7 @@ fn main() {
   wait_for(terminal, edit screen, "A small habit")
   for note in 1..=8 {
     wait_for(terminal, edit screen, "({note} of 8)")
-    terminal.add("vt".bytes)
+    terminal.add("vty".bytes)
     wait_for(terminal, edit screen, "wrote it")
     terminal.add("n".bytes)
   }
