@@ -12,20 +12,20 @@ import ./main
 import ./old_books { finished, old_file, unfinished }
 import ./view { down, escape }
 
-fn screen(game: HostProcess) -> Text {
+pub fn screen(game: HostProcess) -> Text {
   var pane = tui.Pane.new(80, 24, 0)
   _ = pane.push(game.terminal_output().bytes)
   pane.frame(0).text()
 }
 
 // Types the keys, and returns the screen once it shows the text.
-fn press(game: HostProcess, keys: Str, expected: Str) -> Text {
+pub fn press(game: HostProcess, keys: Str, expected: Str) -> Text {
   game.type_text(keys)
   expect becomes_true(1s, () => screen(game).contains(expected))
   screen(game)
 }
 
-fn start(arguments: Str) -> HostProcess {
+pub fn start(arguments: Str) -> HostProcess {
   game = start_command(arguments, has_terminal: true)
   _ = press(game, "", "q quit")
   game
