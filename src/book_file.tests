@@ -2,6 +2,8 @@ import system { FakeDisk }
 
 with Fs, Disk, FileInfo, FileControl = FakeDisk.new()
 
+pub fn try_decoded(contents: [u8]) -> Book? { decode(contents) }
+
 pub fn decoded(contents: [u8]) -> Book { decode(contents) else panic("it isn't a casebook") }
 
 fn sample() -> Book {

@@ -3,9 +3,13 @@ import io
 import server/scenarios {
   HostProcess, main_host, read_file, read_file_bytes, remove_file, write_file,
 }
+import ./book { Book }
+import ./book_file { encode, try_decoded }
 import ./casebook { case_rows }
 import ./main
+import ./shelf { FakeShelf, Shelf }
 import ./sittings { press, start }
+import ./view { Player }
 
 table Exit | key: Str | code: Int {
   q        | "q"      | 0
@@ -64,5 +68,112 @@ test "q asks first if another file is in the book's place, and leaves that alone
     expect press(game, "q", "Quit without saving?").contains("Not saved")
     game.type_text("y")
     expect game.wait_for_exit(1s) == 0 and read_file("book") == "hello"
+  })
+}
+
+// The player gives a verdict or adds rows, or someone puts something else in the book's place.
+type Step =
+  | verdict
+  | rows
+  | no_file
+  | empty_file
+  | other_file
+  | other_book
+  | earlier_copy(u8)
+  | later_copy
+
+type Steps = List<Step> where it.size <= 7
+
+// A line for each verdict and each row.
+fn work_in(book: Book) -> Set<Text> {
+  var work = Set<Text>()
+  for number, entry in book.entries {
+    for at, ruling in entry.rulings { work.add("{number} {at} {ruling.verdict}") }
+    for at, sheet in entry.rulings.map(ruling => ruling.sheet) + [entry.open_sheet] {
+      work.extend(sheet.map(habit => "{number} {at} {habit}"))
+    }
+  }
+
+  work
+}
+
+fn with_another_case(take book: Book) -> Book {
+  book.add_row(2, "The Regatta Cup", :till)
+  book
+}
+
+// Returns the player's work, which a second game with a sound shelf keeps track of.
+fn play(game: HostProcess, steps: [Step]) -> Book {
+  var player = Player(12), copies: List<Book> = [Book()]
+  for step in steps {
+    match step {
+      :verdict | :rows => {
+        keys = if step is :verdict { "vtyn" } else { "/while\r/perhaps\r" }
+        game.type_text(keys)
+        scenarios.wait(1s)
+        with Shelf = FakeShelf {} { _ = player.press(keys) }
+        copies.push(player.app.book)
+      }
+      :no_file => remove_file("book")
+      :empty_file => write_file("book", "")
+      :other_file => write_file("book", "hello")
+      :other_book => write_file("book", encode(with_another_case(Book())))
+      :earlier_copy(at) => write_file("book", encode(copies[at % copies.size]))
+      :later_copy => write_file("book", encode(with_another_case(player.app.book)))
+    }
+  }
+
+  player.app.book
+}
+
+// This is none for a file that isn't a casebook.
+fn work_on_disk() -> Set<Text>? {
+  contents = read_file_bytes("book") else return Set()
+  if contents.is_empty() { Set() } else { work_in(try try_decoded(contents)) }
+}
+
+fn book_stat() -> io.Stat? {
+  main_host().run_function(() => io.stat("book") catch e { panic("{e}") })
+}
+
+fn check_quitting_after(steps: [Step], exit: Exit) {
+  game = start("--book book --case 12")
+  mine = work_in(play(game, steps))
+  (found, contents, stat) = (work_on_disk(), read_file_bytes("book"), book_stat())
+  is_lacking = not (found else Set()).has_all(mine)
+  if is_lacking and found is some(theirs) and mine.has_all(theirs) {
+    leave(game, exit)
+    scenarios.power_loss()
+    expect work_on_disk() == mine
+    return
+  }
+
+  if is_lacking and exit is :q {
+    expect press(game, "q", "Quit without saving?").contains("Not saved")
+    game.type_text("y")
+    expect game.wait_for_exit(1s) == 0
+  } else {
+    leave(game, exit)
+  }
+
+  expect read_file_bytes("book") == contents and book_stat() == stat
+}
+
+test "whatever became of the file, quitting loses no work unasked, and overwrites nobody's" (
+  steps: Steps,
+  exit: Exit,
+) with scenarios {
+  set_time_limit(120s)
+  scenarios.run(main.main, autostart: false, () => check_quitting_after(steps, exit))
+}
+
+// Drawn steps may miss some of these.
+test "so it is for each kind of file, with no work, or after a row or a verdict" with scenarios {
+  set_time_limit(120s)
+  scenarios.run(main.main, autostart: false, () => {
+    work = each<List<Step>>([], [:verdict, :rows], [:rows, :verdict])
+    mishap =
+      each<Step>(:no_file, :empty_file, :other_file, :other_book, :earlier_copy(1), :later_copy)
+    check_quitting_after(work + [mishap], each(Exit.all))
   })
 }
