@@ -21,6 +21,7 @@ None.
 15. A reopened case has the same letters, notes, verdicts and sheets, and gives away no more than when I left it.
 16. A casebook from before "Fooled by" loses nothing.
 17. No verdict is given until I press `y` at the question that names it.
+18. `q` never leaves my work out of the book without asking.
 
 ## Other rules
 - A writer slips into the other form of a small habit about one time in ten, and never slips in a striking one. Notes are picked for their evidence, so it's about one in seven in thin notes, and one in 18 in clear ones.
@@ -35,10 +36,13 @@ None.
 - Counts ignore capitals and take whole words and marks, so "!!" isn't a use of "!", nor "Mr." of "Mr". Greetings and signatures count too.
 - The tally lists every small habit in the note, and a striking one only if the note has its odd form.
 - A change is a verdict, or a new row on the sheet of a note that has no verdict. A case enters the book with its first change, and each change is saved before it's shown.
-- If a save fails, play goes on, every page says "Not saved", and `q` asks first. Otherwise `q` quits at once. The next change saves all that's outstanding.
+- If a save fails, play goes on and every page says "Not saved". The next change saves all that's outstanding.
+- My work is every verdict and row in the game's book, including those from earlier sittings. A file that has it all lacks nothing, even if it has more, or is from before "Fooled by".
+- If the last save failed but the file lacks nothing, quitting syncs it to the disk. If that fails too, the work counts as unsaved.
+- A signal, such as from closing the terminal, ends the game without another try at saving.
 - A missing or empty book is a new one. If the book can't be read, isn't a casebook or is in use, the game says so, names the path, exits with 1 and leaves it untouched.
 - A book that's damaged or cut short isn't a casebook. One that can be read but not written still plays, and says "Not saved" after a change. Missing folders are made.
-- If another file or another book's work is put in the book's place during a game, saving fails and leaves it there. If the book is removed, the next change saves it all again.
+- If another file or another book's work is put in the book's place during a game, saving fails and leaves it there. If the book is removed, the next change saves it all again, and so does quitting.
 - An unfinished case reopens on the sheet of its first note without a verdict. A finished one reopens on its summary, and can't be played again in that book.
 - Without `--case`, the game opens the unfinished case that changed last, or else a random one. A random case is never one that's in the book.
 - `p` goes to the tally of the note before, with the stars that it had at the verdict. From the summary it goes to note 8, and on note 1 it does nothing. `n` goes forward one note, but never past a note without a verdict.

@@ -48,7 +48,9 @@ A book from before that figure gets it for every case. Until its next change, th
 
 The book is `~/.local/share/whowrote/casebook`, unless `--book` names another. A missing or empty one is new. If it can't be read, isn't a casebook or is in use by another game, the game says so and exits with 1. An empty file with `.lock` added to the book's name stays beside it, and never needs removing.
 
-If a save fails, every page says "Not saved" and `q` asks first, until a later change saves everything.
+If a save fails, every page says "Not saved", until a later change saves everything.
+
+If the book's file lacks any of your verdicts or rows, because a save failed or the file was removed or replaced, `q` and Ctrl-C first try to save. If that fails, `q` asks "Quit without saving?", while Ctrl-C still ends the game. If the file lacks nothing, quitting leaves it untouched, and with no work it makes no book.
 
 ## What's proved
 These rules are proved of what the game works out and keeps. Drawing it on the screen, reading and writing the book's file, and the code that starts the game are only tested.

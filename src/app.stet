@@ -143,6 +143,18 @@ pub fn App.spotted(self) -> List<Habit> { @book.sheet(@hearing.case_number(), @h
 // This saves the whole book, so it makes up for any earlier save that failed.
 fn App.save(edit self) { @is_saved = Shelf.save(@book) is :saved }
 
+// A save can fail after its file is in place, and then a power cut could still undo it.
+fn App.is_on_shelf(self) -> Bool {
+  Shelf.load() is :found(kept) and kept.has_work_of(@book) and (@is_saved or Shelf.sync() is :saved)
+}
+
+// Saves if the shelf lacks any verdict or row. Returns whether the game can end without losing one.
+pub fn App.save_if_lacking(edit self) -> Bool {
+  if @book.entries.is_empty() or @is_on_shelf() { return true }
+  @save()
+  @is_saved
+}
+
 fn App.line_up(edit self, word: Str) {
   @turn_to(:line_up(word))
   if @hearing.verdict() is not none { return }

@@ -80,12 +80,27 @@ pub fn Book.sheet(self, number: CaseNumber, at: Size) -> List<Habit> {
   if entry.rulings.get(at) is some(ruling) { ruling.sheet } else { entry.open_sheet }
 }
 
-// Whether every verdict and row in `earlier` is still here.
+// Whether every ruling in `earlier` is still here, unchanged, and every row too.
 pub fn Book.has_all_of(self, earlier: Book) -> Bool {
   earlier.entries.all((number, entry) => {
     rulings = @rulings(number)
     for at, ruling in entry.rulings {
       if not (rulings.get(at) is some(now) and now.has_all_of(ruling)) { return false }
+    }
+
+    entry.open_sheet.all(habit => @sheet(number, entry.rulings.size).has(habit))
+  })
+}
+
+// Whether this has each of `other`'s verdicts and rows. Unlike `has_all_of`, it asks nothing of the
+// rest of a ruling, such as the guise that an older book lacks.
+pub fn Book.has_work_of(self, other: Book) -> Bool {
+  other.entries.all((number, entry) => {
+    rulings = @rulings(number)
+    for at, ruling in entry.rulings {
+      own = rulings.get(at) else return false
+      if own.verdict != ruling.verdict { return false }
+      if not ruling.sheet.all(habit => own.sheet.has(habit)) { return false }
     }
 
     entry.open_sheet.all(habit => @sheet(number, entry.rulings.size).has(habit))

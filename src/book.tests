@@ -45,6 +45,22 @@ test "a row or a verdict brings its case to the front" {
   expect book.numbers() == [3, 5, 9]
 }
 
+test "a book has another's work if it has the same verdicts, and at least the same rows" {
+  (keys, has_work) = each(
+    ("/till\r/while\rvtyn/perhaps\r", true),
+    ("/while\r/among\r/till\rvtyn/perhaps\rv1y", true),
+    ("/till\r/while\rv1yn/perhaps\r", false),
+    ("/till\rvtyn/perhaps\r", false),
+    ("/till\r/while\rvtynvty", false),
+    ("/till\r/while\r/perhaps\r", false),
+    ("", false),
+  )
+  var mine = Player(12), theirs = Player(12)
+  _ = mine.press("/till\r/while\rvtyn/perhaps\r")
+  _ = theirs.press(keys)
+  expect theirs.app.book.has_work_of(mine.app.book) == has_work
+}
+
 test "an unfinished case reopens on the sheet of its first note without a verdict" {
   (played, onward) = each(("/till\r", "w"), ("vty", "n"), ("/till\rvtyn/perhaps\rp1", "n"))
   var player = Player(12)

@@ -93,4 +93,14 @@ pub BookFile is Shelf {
     @write(book) catch _ { return :failed }
     :saved
   }
+
+  fn load(self) -> Shelf.load {
+    :found(load(@path) catch _ { return :failed })
+  }
+
+  fn sync(self) -> Shelf.sync {
+    io.sync(@path) catch _ { return :failed }
+    io.sync_parent(file_details.resolve_link(@path)) catch _ { return :failed }
+    :saved
+  }
 }

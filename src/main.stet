@@ -3,6 +3,7 @@ import cli
 import io
 import screen_io { ScreenIo }
 import settings
+import tasks
 import terminal
 import extra/term_ui as ui
 import ./app { App, bring_up_to_date }
@@ -26,13 +27,22 @@ const time_to_stop = 5s
 // prompt open to take the key after them as its answer.
 const ui_options = ui.Options { uses_alt: false }
 
+fn play(edit app: App) -> ui.Ending {
+  ending = ui.run(
+    edit app,
+    ui_options,
+    (edit draft, edit provider) => with ui.View = edit provider { view.show(edit draft) },
+  )
+
+  // Ctrl-C ends the game even if this fails. A signal, which cancels the task, ends it at once.
+  if ending is :interrupted and not tasks.is_canceled() { _ = app.save_if_lacking() }
+  ending
+}
+
 // Takes over the terminal, runs the view until it ends, and then puts the terminal back.
 fn run_on_screen(edit app: App) -> ui.Ending {
-  (ending, received) = terminal.full_screen(time_to_stop, screen => with ScreenIo = screen.io() {
-    ui.run(edit app, ui_options, (edit draft, edit provider) => with ui.View = edit provider {
-      view.show(edit draft)
-    })
-  })
+  (ending, received) =
+    terminal.full_screen(time_to_stop, screen => with ScreenIo = screen.io() { play(edit app) })
 
   // If a signal stopped the program, it exits by that signal once main has returned.
   if received is some(signal) { Signals.exit_with_signal(signal) }

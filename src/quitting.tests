@@ -1,14 +1,15 @@
 // What q and Ctrl-C do with work that the book's file lacks. These tests run the real main.
 import io
 import server/scenarios {
-  HostProcess, main_host, read_file, read_file_bytes, remove_file, write_file,
+  HostProcess, main_host, read_file, read_file_bytes, remove_file, set_disk_fault, write_file,
 }
 import ./book { Book }
 import ./book_file { encode, try_decoded }
 import ./casebook { case_rows }
 import ./main
+import ./old_books { finished, old_file, unfinished }
 import ./shelf { FakeShelf, Shelf }
-import ./sittings { press, start }
+import ./sittings { press, screen, start }
 import ./view { Player }
 
 table Exit | key: Str | code: Int {
@@ -68,6 +69,36 @@ test "q asks first if another file is in the book's place, and leaves that alone
     expect press(game, "q", "Quit without saving?").contains("Not saved")
     game.type_text("y")
     expect game.wait_for_exit(1s) == 0 and read_file("book") == "hello"
+  })
+}
+
+test "quitting leaves an old book as it is, and saves its work if it was removed" with scenarios {
+  scenarios.run(main.main, autostart: false, () => {
+    contents = old_file(each(finished, unfinished))
+    write_file("book", contents)
+    (work, exit) = (work_on_disk(), each(Exit.all))
+    leave(start("--book book"), exit)
+    expect book_bytes() == contents
+
+    game = start("--book book")
+    remove_file("book")
+    leave(game, exit)
+    expect work_on_disk() == work
+  })
+}
+
+test "q doesn't trust a file that a failed save left in place, until it's synced" with scenarios {
+  scenarios.run(main.main, autostart: false, () => {
+    game = start("--book book --case 12")
+    set_disk_fault(:error_after(1))
+    expect press(game, "vty", "Credit 10").contains("Not saved")
+    contents = book_bytes()
+    _ = press(game, "q", "Quit without saving?")
+    _ = press(game, "n", "q quit")
+    set_disk_fault(:ok)
+    leave(game, each(Exit.all))
+    scenarios.power_loss()
+    expect book_bytes() == contents and rows_at_next_start()[0].contains("1 of 8  Credit 10")
   })
 }
 

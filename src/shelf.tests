@@ -6,4 +6,10 @@ pub FakeShelf is Shelf {
     @book = book
     :saved
   }
+
+  fn load(self) -> Shelf.load { :found(@book) }
+
+  fn sync(self) -> Shelf.sync {
+    if @is_broken { :failed } else { :saved }
+  }
 }

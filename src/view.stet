@@ -2,6 +2,7 @@
 import extra/term_ui as ui
 import extra/tui { Style }
 import ./app { App, Page, Prompt }
+import ./book { Book }
 import ./casebook
 import ./casefile { CaseNumber, note_count }
 import ./hearing { Verdict }
@@ -29,6 +30,12 @@ spec fn is_yes_to(question: Prompt, app: App) -> Bool {
   app.prompt == question and last ui.is_pressed(key, _, _) returned true and key == :char('y')
 }
 
+spec fn is_safe(book: Book) -> Bool {
+  book.entries.is_empty()
+    or (last Shelf.save(saved) returned :saved and identical(saved, book))
+    or (last Shelf.load returned :found(kept) and kept.has_work_of(book))
+}
+
 // This runs again after every key, so change the state only inside a handler.
 pub fn show(edit app: App) {
   // No key changes the case or a verdict, until the case is summed up and the player has been asked
@@ -45,8 +52,13 @@ pub fn show(edit app: App) {
   // Unless the player is warned, the book is the one that was last saved.
   claim if app.is_saved {
     ((old app).is_saved and identical(app.book, old app.book))
-      or (last Shelf.save(book) returned :saved and identical(book, app.book))
+      or (last Shelf.save(saved) returned :saved and identical(saved, app.book))
   }
+
+  // The game quits unasked only if there's no work, or it has just saved it all or seen it there.
+  claim ui.quit never called
+    or ((old app).prompt == :quit and ui.is_pressed(:char('y'), _, _) returned true)
+    or is_safe(app.book)
 
   // Only y gives a verdict, at the question that names it. Nothing tries one out, even on a copy.
   claim before hearing.Hearing.give(_, verdict) { is_yes_to(:confirm(verdict), old app) }
@@ -266,7 +278,7 @@ fn confirm_prompt(edit app: App, verdict: Verdict) {
 
 fn quit_key(edit app: App) {
   if ui.is_pressed(:char('q')) {
-    if app.is_saved { ui.quit() } else { app.ask(:quit) }
+    if app.save_if_lacking() { ui.quit() } else { app.ask(:quit) }
   }
 }
 
