@@ -56,6 +56,17 @@ test "in case 93, an imitator's slips make note 3 thin, and declining it earns 1
   expect cells(screen, "Points") == ["4", "2", "2", "3"]
 }
 
+test "the tally names everyone who is level, in the order of their keys" {
+  (number, note, names) = each(
+    (14, 7, "Ashdown, Marlow and Okafor"),
+    (28, 1, "Ellery, Hobday, Marlow and Vane"),
+    (2, 4, "Corvin and Ibbot"),
+  )
+  var player = Player(number, (72, 40))
+  screen = prose(player.press("nvty".repeat(note)))
+  expect screen.contains(". {names} are level, and the margin is 2.")
+}
+
 test "a number shows every word of that writer's letters" {
   seat = each(0..4)
   var player = Player(1, (each(72, 80, 150), 60))
