@@ -128,11 +128,23 @@ fn quoted_except(forms: [Str], others: [Str]) -> Text {
   forms.filter(form => not others.has(form)).map(form => "\"{form}\"").join(", ")
 }
 
-// Each way to say who is ahead, since writers who are level could be named in either order.
+// Each way to say who is ahead, since a leader could be compared with any of the runners-up.
 // `scoring` has the note's forms that score for each writer.
 fn true_standings(names: [Str], scoring: [List<Str>]) -> List<Text> {
   ranked = scoring.map(forms => forms.size).sorted()
   lead = ranked[3] - ranked[2]
+  var level = List<Str>()
+  for seat, forms in scoring {
+    if forms.size == ranked[3] { level.push(names[seat]) }
+  }
+
+  match level {
+    [a, b] => return ["{a} and {b} are level, and the margin is 2."]
+    [a, b, c] => return ["{a}, {b} and {c} are level, and the margin is 2."]
+    [a, b, c, d] => return ["{a}, {b}, {c} and {d} are level, and the margin is 2."]
+    else => {}
+  }
+
   var sentences = List<Text>()
   for first, ahead in scoring {
     for second, behind in scoring {
@@ -140,7 +152,6 @@ fn true_standings(names: [Str], scoring: [List<Str>]) -> List<Text> {
       (won, lost) = (quoted_except(ahead, behind), quoted_except(behind, ahead))
       words = if lost.is_empty() { "winning {won}" } else { "winning {won} but losing {lost}" }
       sentences.push(match lead {
-        0 => "{names[first]} and {names[second]} are level, and the margin is 2."
         1 => "{names[first]} leads {names[second]} by only 1 (the margin is 2), {words}."
         else => "{names[first]} leads {names[second]} by {lead} (the margin is 2), {words}."
       })
