@@ -35,6 +35,7 @@ None.
 - No sentence pattern is used twice in a case.
 - Counts ignore capitals and take whole words and marks, so "!!" isn't a use of "!", nor "Mr." of "Mr". Greetings and signatures count too.
 - The tally lists every small habit in the note, and a striking one only if the note has its odd form.
+- If several writers have the top score, the tally names them all, in the order of their keys: "Ashdown, Marlow and Okafor are level, and the margin is 2."
 - A change is a verdict, or a new row on the sheet of a note that has no verdict. A case enters the book with its first change, and each change is saved before it's shown.
 - If a save fails, play goes on and every page says "Not saved". The next change saves all that's outstanding.
 - My work is every verdict and row in the game's book, including those from earlier sittings. A file that has it all lacks nothing, even if it has more, or is from before "Fooled by".

@@ -55,7 +55,11 @@ fn standing(evidence: Evidence, cast: Cast) -> Text {
   (leader, runner_up) = (cast.writers[first].surname, cast.writers[second].surname)
   lead = evidence.lead(first)
   if lead == 0 {
-    return "{leader} and {runner_up} are level, and the margin is {margin}."
+    level = seats
+      .filter(seat => evidence.points(seat) == evidence.points(first))
+      .map(seat => cast.writers[seat].surname)
+    last = level.size - 1
+    return "{level[..last].join(", ")} and {level[last]} are level, and the margin is {margin}."
   }
 
   gained = forms(evidence, first, second)
