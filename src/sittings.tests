@@ -138,6 +138,20 @@ test "what isn't a casebook is named and left alone, and an empty book plays" wi
   })
 }
 
+test "a damaged book is called so, and left alone" with scenarios {
+  scenarios.run(main.main, autostart: false, () => {
+    game = start("--book book --case 12")
+    game.type_text("vtynvtyq")
+    expect game.wait_for_exit(1s) == 0
+    var damaged = read_file_bytes("book") else panic("it wasn't saved")
+    last = damaged.pop() else panic("it's empty")
+    if each(false, true) { damaged.push(last ^ 1) }
+    write_file("book", damaged)
+    expect_refusal("book", "book is a damaged casebook, or one from a newer game")
+    expect read_file_bytes("book") == damaged
+  })
+}
+
 test "after a save fails, play goes on, and the next change saves it all" with scenarios {
   scenarios.run(main.main, autostart: false, () => {
     // The disk may be too full even for the lock.
