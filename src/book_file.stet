@@ -10,6 +10,7 @@ import ./shelf { Shelf }
 const first_line = "Who Wrote This Note casebook\n"
 
 pub type NotACasebook {}
+pub type Damaged {}
 pub type InUse {}
 
 pub fn encode(book: Book) -> List<u8> {

@@ -25,21 +25,35 @@ test "a missing or empty book is a new one" {
 }
 
 test "another file isn't a casebook" {
-  Fs.files["book"] = copy each("hello", "\n", first_line, "hello ".repeat(99)).bytes
+  Fs.files["book"] = copy each("hello", "\n", "hello ".repeat(99)).bytes
   expect load("book") fails NotACasebook {}
 }
 
-test "nor is a book that's cut short, or has a byte changed" {
+fn expect_refusal(path: Path, has_first_line: Bool) {
+  if has_first_line {
+    expect load(path) fails Damaged {}
+  } else {
+    expect load(path) fails NotACasebook {}
+  }
+}
+
+test "a book that's cut short or has a byte changed is damaged, if its first line is whole" {
   whole = encode(sample())
   for at in 0..whole.size {
     Fs.files["changed"] = whole[..at] + [whole[at] ^ 1] + whole[at + 1..]
-    expect load("changed") fails NotACasebook {}
+    expect_refusal("changed", has_first_line: at >= first_line.size)
   }
 
   for size in 1..whole.size {
     Fs.files["cut"] = copy whole[..size]
-    expect load("cut") fails NotACasebook {}
+    expect_refusal("cut", has_first_line: size >= first_line.size)
   }
+}
+
+test "so is one whose checksum is right, but for something other than a Book" (body: List<u8>) {
+  if bytes.try_decode<Book>(body) is not none { return }
+  Fs.files["book"] = concat([first_line, crc.crc32(0, body).be_bytes(), body])
+  expect load("book") fails Damaged {}
 }
 
 test "a book that can't be read isn't taken for a new one" {
