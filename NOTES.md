@@ -41,8 +41,9 @@ None.
 - My work is every verdict and row in the game's book, including those from earlier sittings. A file that has it all lacks nothing, even if it has more, or is from before "Fooled by".
 - If the last save failed but the file lacks nothing, quitting syncs it to the disk. If that fails too, the work counts as unsaved.
 - A signal, such as from closing the terminal, ends the game without another try at saving.
-- A missing or empty book is a new one. If the book can't be read, isn't a casebook or is in use, the game says so, names the path, exits with 1 and leaves it untouched.
-- A book that's damaged or cut short isn't a casebook. One that can be read but not written still plays, and says "Not saved" after a change. Missing folders are made.
+- A missing or empty book is a new one. If the book can't be read, is damaged, isn't a casebook or is in use, the game says so, names the path, exits with 1 and leaves it untouched.
+- A file with a casebook's whole first line, whose rest makes no sense, "is a damaged casebook, or one from a newer game". Any other file "isn't a casebook".
+- A book that can be read but not written still plays, and says "Not saved" after a change. Missing folders are made.
 - If another file or another book's work is put in the book's place during a game, saving fails and leaves it there. If the book is removed, the next change saves it all again, and so does quitting.
 - An unfinished case reopens on the sheet of its first note without a verdict. A finished one reopens on its summary, and can't be played again in that book.
 - Without `--case`, the game opens the unfinished case that changed last, or else a random one. A random case is never one that's in the book.

@@ -10,7 +10,7 @@ import ./shelf { Shelf }
 const first_line = "Who Wrote This Note casebook\n"
 
 pub type NotACasebook {}
-pub type Damaged {}
+pub type Damaged {}  // The first line is right, but the rest makes no sense to this game.
 pub type InUse {}
 
 pub fn encode(book: Book) -> List<u8> {
@@ -35,7 +35,7 @@ fn load(path: Path) -> Book {
 
   // Some other file may be too large to read whole.
   if file.read_exact(0, first_line.size) != copy first_line.bytes { fail NotACasebook {} }
-  decode(file.read_all()) else fail NotACasebook {}
+  decode(file.read_all()) else fail Damaged {}
 }
 
 // What's locked is a file beside the book, since a lock on the book itself would end with the next

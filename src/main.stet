@@ -63,6 +63,8 @@ fn main() -> u8 {
   var (file, book) = book_file.open(path, folder) catch e {
     io.print_error(match e {
       book_file.NotACasebook(_) => "whowrote: {path.display()} isn't a casebook"
+      book_file.Damaged(_) =>
+        "whowrote: {path.display()} is a damaged casebook, or one from a newer game"
       book_file.InUse(_) => "whowrote: {path.display()} is in use by another game"
       io.Error(reason) => "whowrote: can't read the casebook {reason.unquoted()}"
     })
