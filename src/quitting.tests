@@ -102,6 +102,25 @@ test "q doesn't trust a file that a failed save left in place, until it's synced
   })
 }
 
+// Presses q, and returns the line above the question.
+fn reason_at_quit(game: HostProcess) -> Text {
+  page = press(game, "q", "Quit without saving?")
+  expect page.contains("Not saved")
+  page.cut_text("\n  Quit without saving?").0.lines().last()?.trim() else panic("no line")
+}
+
+test "q says if the lock is the trouble, on the smallest screen and with a long path"
+    with scenarios {
+  scenarios.run(main.main, autostart: false, () => {
+    name = "b".repeat(150)
+    make_folder("./{name}.lock")
+    game = start("--book {name} --case 12")
+    game.resize(72, 18)
+    _ = press(game, "vty", "Not saved")
+    expect reason_at_quit(game).contains(".lock")
+  })
+}
+
 // The player gives a verdict or adds rows, or someone puts something else in the book's place.
 type Step =
   | verdict
