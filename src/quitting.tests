@@ -1,4 +1,5 @@
 // What q and Ctrl-C do with work that the book's file lacks. These tests run the real main.
+import file_details
 import io
 import server/scenarios {
   HostProcess, main_host, read_file, read_file_bytes, remove_file, set_disk_fault, write_file,
@@ -30,6 +31,10 @@ fn make_folder(path: Path) {
 
 fn remove_folder(path: Path) {
   main_host().run_function(() => io.remove(path) catch e { panic("{e}") })
+}
+
+fn set_mode(path: Path, mode: Int) {
+  main_host().run_function(() => file_details.chmod(path, mode) catch e { panic("{e}") })
 }
 
 fn rows_at_next_start() -> List<Text> { case_rows(press(start("--book book"), "b", "New case")) }
@@ -118,6 +123,47 @@ test "q says if the lock is the trouble, on the smallest screen and with a long 
     game.resize(72, 18)
     _ = press(game, "vty", "Not saved")
     expect reason_at_quit(game).contains(".lock")
+  })
+}
+
+table Obstacle     | reason: Str {
+  folder_for_lock  | "The book's .lock file can't be used: it's a folder."
+  read_only_lock   | "The book's .lock file can't be used: access is denied."
+  read_only_folder | "The book can't be written: access is denied."
+  folder_for_book  | "The book can't be written: it's a folder."
+  full_disk        | "The book can't be written: the disk is full."
+  failing_disk     | "The book can't be written: the system reported an error."
+  other_file       | "The file in the book's place isn't a casebook."
+  damaged_book     | "The book's file is damaged, or from a newer game."
+  other_book       | "The book's file has other work, which saving would lose."
+  other_game       | "The book is in use by another game."
+}
+
+test "q says why the save failed, and mentions .lock only if that's the trouble" with scenarios {
+  scenarios.run(main.main, autostart: false, () => {
+    // The path mustn't get the lock blamed, and nor must a lock that can't be made for want of room
+    // or rights that the book needs too.
+    game = start("--book in.lock/book --case 12")
+    remove_file("in.lock/book.lock")
+    obstacle = each(Obstacle.all)
+    match obstacle {
+      :folder_for_lock => make_folder("in.lock/book.lock")
+      :read_only_lock => {
+        write_file("in.lock/book.lock", "")
+        set_mode("in.lock/book.lock", 0o444)
+      }
+      :read_only_folder => set_mode("in.lock", 0o555)
+      :folder_for_book => make_folder("in.lock/book")
+      :full_disk => set_disk_fault(:full)
+      :failing_disk => set_disk_fault(:error)
+      :other_file => write_file("in.lock/book", "hello")
+      :damaged_book => write_file("in.lock/book", concat([encode(Book()), "?"]))
+      :other_book => write_file("in.lock/book", encode(with_another_case(Book())))
+      :other_game => _ = start("--book in.lock/book")
+    }
+
+    _ = press(game, "vty", "Not saved")
+    expect reason_at_quit(game) == obstacle.reason
   })
 }
 
