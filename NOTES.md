@@ -38,6 +38,7 @@ None.
 - If several writers have the top score, the tally names them all, in the order of their keys: "Ashdown, Marlow and Okafor are level, and the margin is 2."
 - A change is a verdict, or a new row on the sheet of a note that has no verdict. A case enters the book with its first change, and each change is saved before it's shown.
 - If a save fails, play goes on and every page says "Not saved". The next change saves all that's outstanding.
+- The line above "Quit without saving?" says why that save failed, without the path. It mentions ".lock" only if that file can't be opened or locked, or its name is too long. A full or read-only disk, a folder that can't be written and another game that holds the lock aren't that file's fault.
 - My work is every verdict and row in the game's book, including those from earlier sittings. A file that has it all lacks nothing, even if it has more, or is from before "Fooled by".
 - If the last save failed but the file lacks nothing, quitting syncs it to the disk. If that fails too, the work counts as unsaved.
 - A signal, such as from closing the terminal, ends the game without another try at saving.

@@ -46,11 +46,11 @@ Four of that case's notes were imitations, thin or clear, and you put two of the
 
 A book from before that figure gets it for every case. Until its next change, the game works the figures out at each start, which takes a few seconds at most for 1,000 cases. After that change, an older version of the game can't read the book.
 
-The book is `~/.local/share/whowrote/casebook`, unless `--book` names another. A missing or empty one is new. If it can't be read, is damaged or from a newer game, isn't a casebook or is in use by another game, the game says so, leaves it untouched and exits with 1. The game keeps no spare copy. An empty file with `.lock` added to the book's name stays beside it, and never needs removing.
+The book is `~/.local/share/whowrote/casebook`, unless `--book` names another. A missing or empty one is new. If it can't be read, is damaged or from a newer game, isn't a casebook or is in use by another game, the game says so, leaves it untouched and exits with 1. The game keeps no spare copy. An empty file with `.lock` added to the book's name stays beside it, and needs no attention unless the game says that it can't use it.
 
 If a save fails, every page says "Not saved", until a later change saves everything.
 
-If the book's file lacks any of your verdicts or rows, because a save failed or the file was removed or replaced, `q` and Ctrl-C first try to save. If that fails, `q` asks "Quit without saving?", while Ctrl-C still ends the game. If the file lacks nothing, quitting leaves it untouched, and with no work it makes no book.
+If the book's file lacks any of your verdicts or rows, because a save failed or the file was removed or replaced, `q` and Ctrl-C first try to save. If that fails, `q` says why and asks "Quit without saving?", while Ctrl-C still ends the game. If the file lacks nothing, quitting leaves it untouched, and with no work it makes no book.
 
 ## What's proved
 These rules are proved of what the game works out and keeps. Drawing it on the screen, reading and writing the book's file, and the code that starts the game are only tested.

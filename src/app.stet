@@ -6,7 +6,7 @@ import ./document { Document, Token }
 import ./habits { Habit, Seat }
 import ./hearing { Hearing, Verdict }
 import ./layout
-import ./shelf { Shelf }
+import ./shelf { Shelf, Trouble }
 
 // What's shown below the note. After a verdict, the worksheet becomes the tally.
 pub type Page = briefing | letters(Seat) | line_up(word: Text) | worksheet | summary
@@ -15,11 +15,12 @@ pub type Page = briefing | letters(Seat) | line_up(word: Text) | worksheet | sum
 pub type Prompt = find | verdict | confirm(Verdict) | quit | new_case
 
 // `cursor` is the position of a token in the note. `casebook_row` is the row that's chosen in the
-// casebook, if that's open. It covers the case, which stays as it was.
+// casebook, if that's open. It covers the case, which stays as it was. `trouble` is why the last
+// save failed, if it did.
 pub type App {
   pub readonly hearing: Hearing,
   pub readonly book: Book,
-  pub readonly is_saved: Bool = true,
+  pub readonly trouble: Trouble? = none,
   pub readonly page: Page = :briefing,
   pub readonly cursor: Size = 0,
   pub readonly prompt: Prompt? = none,
@@ -81,7 +82,7 @@ fn judged_guises(number: CaseNumber, verdicts: [Verdict]) -> List<Guise> {
 }
 
 // Opens a case where the book left off.
-pub fn App.new(number: CaseNumber, take book: Book, is_saved: Bool = true) -> App {
+pub fn App.new(number: CaseNumber, take book: Book, trouble: Trouble? = none) -> App {
   hearing = Hearing(Case(number), book.verdicts(number))
   page: Page = if hearing.is_over() {
     :summary
@@ -91,7 +92,7 @@ pub fn App.new(number: CaseNumber, take book: Book, is_saved: Bool = true) -> Ap
     :briefing
   }
 
-  App { hearing, book, is_saved, page }
+  App { hearing, book, trouble, page }
 }
 
 pub fn App.turn_to(edit self, take page: Page) {
@@ -140,19 +141,29 @@ pub fn App.cursor_down(edit self, rows: Int, width: Size) {
 // The note's habits that the player lined up before its verdict.
 pub fn App.spotted(self) -> List<Habit> { @book.sheet(@hearing.case_number(), @hearing.at) }
 
+pub fn App.is_saved(self) -> Bool { @trouble is none }
+
 // This saves the whole book, so it makes up for any earlier save that failed.
-fn App.save(edit self) { @is_saved = Shelf.save(@book) is :saved }
+fn App.save(edit self) {
+  @trouble = match Shelf.save(@book) {
+    :saved => none
+    :failed(trouble) => trouble
+    :timed_out | :canceled | :malformed => :disk(:other)
+  }
+}
 
 // A save can fail after its file is in place, and then a power cut could still undo it.
 fn App.is_on_shelf(self) -> Bool {
-  Shelf.load() is :found(kept) and kept.has_work_of(@book) and (@is_saved or Shelf.sync() is :saved)
+  Shelf.load() is :found(kept)
+    and kept.has_work_of(@book)
+    and (@is_saved() or Shelf.sync() is :saved)
 }
 
 // Saves if the shelf lacks any verdict or row. Returns whether the game can end without losing one.
 pub fn App.save_if_lacking(edit self) -> Bool {
   if @book.entries.is_empty() or @is_on_shelf() { return true }
   @save()
-  @is_saved
+  @is_saved()
 }
 
 fn App.line_up(edit self, word: Str) {

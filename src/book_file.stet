@@ -4,8 +4,9 @@ import bytes
 import crc
 import file_details
 import io
+import system { FsError }
 import ./book { Book }
-import ./shelf { Shelf }
+import ./shelf { Shelf, Trouble }
 
 const first_line = "Who Wrote This Note casebook\n"
 
@@ -60,16 +61,31 @@ pub fn open(path: Path, folder: Path) -> (BookFile, Book) {
   file = BookFile { path, folder }
   file.hold() catch e {
     // Any other failure is of a disk that can't be written. Play goes on, and a save tries again.
-    if e.reason is :busy { fail InUse {} }
+    if e is Trouble(:in_use) { fail InUse {} }
   }
 
   (file, load(path))
 }
 
-// Takes the lock, unless this game has it and it's still in its place.
 fn BookFile.hold(self) {
   if not io.exists(@folder) { io.make_folders(@folder) }
-  file = io.open_to_write("{file_details.resolve_link(@path)}.lock", durable: false)
+  lock: Path = "{file_details.resolve_link(@path)}.lock"
+  take_lock(lock) catch e { fail lock_trouble(lock, e.reason) }
+}
+
+// The lock isn't to blame for what would stop the book too, such as a folder that can't be written.
+fn lock_trouble(lock: Path, error: FsError) -> Trouble {
+  match error {
+    :busy => :in_use
+    :full | :read_only | :too_many => :disk(error)
+    :invalid => :lock(error)  // Its name is too long, though the book's isn't.
+    else => if io.exists(lock) { :lock(error) } else { :disk(error) }
+  }
+}
+
+// Takes the lock, unless this game has it and it's still in its place.
+fn take_lock(lock: Path) {
+  file = io.open_to_write(lock, durable: false)
   stat = file.stat()
   if OwnLock.is_on(stat) { return }
   file.lock(wait: 0s)
@@ -81,8 +97,9 @@ fn BookFile.write(self, book: Book) {
   io.update(@path, wait: 0s, found => {
     // The lock doesn't stop someone from copying another book here, or removing the lock.
     if found is some(contents) and not contents.is_empty() {
-      earlier = decode(contents) else fail NotACasebook {}
-      if not book.has_all_of(earlier) { fail io.error(@path, :changed) }
+      if not contents.starts_with(first_line) { fail Trouble.not_a_casebook }
+      earlier = decode(contents) else fail Trouble.damaged
+      if not book.has_all_of(earlier) { fail Trouble.other_work }
     }
 
     encode(book)
@@ -91,7 +108,13 @@ fn BookFile.write(self, book: Book) {
 
 pub BookFile is Shelf {
   fn save(self, book: Book) -> Shelf.save {
-    @write(book) catch _ { return :failed }
+    @write(book) catch e {
+      return :failed(match e {
+        Trouble(trouble) => trouble
+        io.Error(error) => :disk(error.reason)
+      })
+    }
+
     :saved
   }
 

@@ -127,8 +127,8 @@ test "q says if the lock is the trouble, on the smallest screen and with a long 
 }
 
 table Obstacle     | reason: Str {
-  folder_for_lock  | "The book's .lock file can't be used: it's a folder."
-  read_only_lock   | "The book's .lock file can't be used: access is denied."
+  folder_for_lock  | "Can't use the .lock file: it's a folder."
+  read_only_lock   | "Can't use the .lock file: access is denied."
   read_only_folder | "The book can't be written: access is denied."
   folder_for_book  | "The book can't be written: it's a folder."
   full_disk        | "The book can't be written: the disk is full."

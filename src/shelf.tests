@@ -2,7 +2,7 @@ pub type FakeShelf { pub book: Book = Book(), pub is_broken: Bool = false }
 
 pub FakeShelf is Shelf {
   fn save(edit self, book: Book) -> Shelf.save {
-    if @is_broken { return :failed }
+    if @is_broken { return :failed(:disk(:full)) }
     @book = book
     :saved
   }

@@ -25,6 +25,8 @@ const frame_columns = 4
 
 const seat_keys = ['1', '2', '3', '4']
 
+const warning = Style { color: :red, bold: true }
+
 // The question was already open, and the key that's being handled is y.
 spec fn is_yes_to(question: Prompt, app: App) -> Bool {
   app.prompt == question and last ui.is_pressed(key, _, _) returned true and key == :char('y')
@@ -50,8 +52,8 @@ pub fn show(edit app: App) {
   claim app.book.continues(old app.book)
 
   // Unless the player is warned, the book is the one that was last saved.
-  claim if app.is_saved {
-    ((old app).is_saved and identical(app.book, old app.book))
+  claim if app.is_saved() {
+    ((old app).is_saved() and identical(app.book, old app.book))
       or (last Shelf.save(saved) returned :saved and identical(saved, app.book))
   }
 
@@ -153,16 +155,16 @@ fn casebook_commands(edit app: App, chosen: CaseNumber?) {
 
 // Opens a random case if there's no number.
 fn open_case(edit app: App, number: CaseNumber?) {
-  claim identical(app.book, old app.book) and app.is_saved == (old app).is_saved
+  claim identical(app.book, old app.book) and app.trouble == (old app).trouble
 
   ui.scroll_to(list_name(app), 0)  // The next case's page may have the same name.
-  app = App(number else app.book.random_number(), app.book, app.is_saved)
+  app = App(number else app.book.random_number(), app.book, app.trouble)
 }
 
 fn draw(line: Line) { ui.styled_text(line, wraps: false) }
 
 fn save_warning(app: App) {
-  if not app.is_saved { draw([run("Not saved", Style { color: :red, bold: true })]) }
+  if not app.is_saved() { draw([run("Not saved", warning)]) }
 }
 
 fn title_bar(app: App) {
@@ -283,6 +285,7 @@ fn quit_key(edit app: App) {
 }
 
 fn quit_prompt(edit app: App) {
+  if app.trouble is some(trouble) { draw([run("  {trouble.reason()}", warning)]) }
   key_hints([("Quit without saving?", ""), ("y", "quit"), ("Esc", "back")])
   if ui.is_pressed(:char('y')) { ui.quit() }
   if ui.is_pressed(:escape) or ui.is_pressed(:char('n')) { app.close_prompt() }

@@ -1,9 +1,10 @@
 // A Session runs the view with no terminal.
+import system { FsError }
 import ./book { Book }
 import ./casefile { Case, CaseNumber }
 import ./habits { Habit }
 import ./hearing { whole_case }
-import ./shelf { FakeShelf, Shelf }
+import ./shelf { FakeShelf, Shelf, Trouble }
 
 with Shelf = FakeShelf {}
 
@@ -416,6 +417,21 @@ test "after a save fails, every page says so and q asks first, even on a screen 
   expect player.press(each("n", escape)) == page and not player.session.has_quit()
   _ = player.press("qy")
   expect player.session.has_quit()
+}
+
+test "every reason for a failed save fits above the question, on the smallest screen" {
+  Shelf.is_broken = true
+  var player = Player(12, (72, 18))
+  _ = player.press(each_page())
+  var troubles: List<Trouble> = [:not_a_casebook, :damaged, :other_work, :in_use]
+  for error in FsError.all { troubles += [:lock(error), :disk(error)] }
+  for trouble in troubles {
+    Shelf.save.answer_next(:failed(trouble))
+    screen = player.press("q")
+    expect screen.contains("\n  {trouble.reason()}\n  Quit without saving?")
+    expect screen.contains(".lock") == (trouble is :lock(_))
+    _ = player.press("n")
+  }
 }
 
 test "the title bar has room for the warning beside the longest number" {
