@@ -10,7 +10,7 @@ import ./casebook { case_rows }
 import ./main
 import ./old_books { finished, old_file, unfinished }
 import ./shelf { FakeShelf, Shelf }
-import ./sittings { press, screen, start }
+import ./sittings { press, start }
 import ./view { Player }
 
 table Exit | key: Str | code: Int {

@@ -1,5 +1,6 @@
 // These tests run the real main again and again, on a simulated machine that can crash.
 import file_details
+import extra/term_ui as ui
 import extra/tui
 import server/scenarios {
   HostProcess, becomes_true, main_host, read_file, read_file_bytes, run_command, set_disk_fault,
@@ -12,11 +13,13 @@ import ./main
 import ./old_books { finished, old_file, unfinished }
 import ./view { down, escape }
 
-pub fn screen(game: HostProcess) -> Text {
+pub fn frame(game: HostProcess) -> tui.Frame {
   var pane = tui.Pane.new(80, 24, 0)
   _ = pane.push(game.terminal_output().bytes)
-  pane.frame(0).text()
+  pane.frame(0)
 }
+
+fn screen(game: HostProcess) -> Text { frame(game).text() }
 
 // Types the keys, and returns the screen once it shows the text.
 pub fn press(game: HostProcess, keys: Str, expected: Str) -> Text {
@@ -58,6 +61,18 @@ test "however the game ends, it reopens where it was" with scenarios {
     page = screen(start(book))
     expect ["case 12 ", "(2 of 8)", "Credit 10"].all(text => page.contains(text))
     expect labels(page) == ["perhaps vs maybe"]
+  })
+}
+
+test "case 12 reopens with the cursor on the first word, of an imitation too" with scenarios {
+  scenarios.run(main.main, autostart: false, () => {
+    var game = start("--book book --case 12")
+    for (keys, word) in [("vtynvtyq", "Call"), ("vtyq", "The")] {
+      game.type_text(keys)
+      expect game.wait_for_exit(1s) == 0
+      game = start("--book book")
+      expect ui.highlighted_text(frame(game)).words().list() == [word, "w", "Sheet"]
+    }
   })
 }
 
