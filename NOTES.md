@@ -22,6 +22,7 @@ None.
 16. A casebook from before "Fooled by" loses nothing.
 17. No verdict is given until I press `y` at the question that names it.
 18. `q` never leaves my work out of the book without asking.
+19. Neither opening a case nor being asked to confirm tells me the answer.
 
 ## Other rules
 - A writer slips into the other form of a small habit about one time in ten, and never slips in a striking one. Notes are picked for their evidence, so it's about one in seven in thin notes, and one in 18 in clear ones.
@@ -46,7 +47,7 @@ None.
 - A file with a casebook's whole first line, whose rest makes no sense, "is a damaged casebook, or one from a newer game". Any other file "isn't a casebook".
 - A book that can be read but not written still plays, and says "Not saved" after a change. Missing folders are made.
 - If another file or another book's work is put in the book's place during a game, saving fails and leaves it there. If the book is removed, the next change saves it all again, and so does quitting.
-- An unfinished case reopens on the sheet of its first note without a verdict. A finished one reopens on its summary, and can't be played again in that book.
+- An unfinished case reopens on the sheet of its first note without a verdict, with the cursor on the first word. A finished one reopens on its summary, and can't be played again in that book.
 - Without `--case`, the game opens the unfinished case that changed last, or else a random one. A random case is never one that's in the book.
 - `p` goes to the tally of the note before, with the stars that it had at the verdict. From the summary it goes to note 8, and on note 1 it does nothing. `n` goes forward one note, but never past a note without a verdict.
 - `b` opens the casebook unless a prompt is open, with "New case" chosen. `b` or Esc goes back to the same page, scrolled as it was. The keys that play a case do nothing there, and those include `j`, `k`, Page Up and Page Down.

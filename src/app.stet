@@ -81,8 +81,25 @@ fn judged_guises(number: CaseNumber, verdicts: [Verdict]) -> List<Guise> {
   hearing.judged_notes().map(note => note.guise())
 }
 
+// All but the case itself follows from the player's own work, so it can't hint at an answer. Every
+// field that isn't named here has its default.
+pub spec fn App.is_just_opened(self) -> Bool {
+  identical(self, App { hearing: @hearing, book: @book, trouble: @trouble, page: @page })
+    and @hearing.at == min(@hearing.verdicts.size, note_count - 1)
+    and match @book.entries.get(@hearing.case_number()) {
+      none => @page is :briefing
+      some(entry) if entry.rulings.size < note_count => @page is :worksheet
+      some(_) => @page is :summary
+    }
+}
+
 // Opens a case where the book left off.
 pub fn App.new(number: CaseNumber, take book: Book, trouble: Trouble? = none) -> App {
+  // This code could see the answers, but its result has no room for a hint.
+  claim result.is_just_opened()
+  claim identical(result.hearing, Hearing(Case(number), book.verdicts(number)))
+  claim identical(result.book, book) and result.trouble == trouble
+
   hearing = Hearing(Case(number), book.verdicts(number))
   page: Page = if hearing.is_over() {
     :summary

@@ -58,6 +58,9 @@ fn book_place(book: cli.File?) -> (Path, Path) {
 }
 
 fn main() -> u8 {
+  // Nothing is done to the first case between opening it and showing it.
+  claim before ui.run<App>(first, _, _) { first.is_just_opened() }
+
   options = cli.read<Options>("whowrote") catch e { return cli.report(e) }
   (path, folder) = book_place(options.book) catch e { return io.report(1, "whowrote: {e}") }
   var (file, book) = book_file.open(path, folder) catch e {

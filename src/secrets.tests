@@ -3,10 +3,11 @@
 import extra/term_ui as ui
 import extra/tui { Event, Run }
 import ./app { App, app_for }
+import ./book { Book }
 import ./casefile { Case, CaseNumber, note_count, with_other_secrets }
 import ./habits { Habit, Seat, writer_count }
 import ./shelf { FakeShelf, Shelf }
-import ./view
+import ./view { down }
 
 with Shelf = FakeShelf {}
 
@@ -105,4 +106,75 @@ test "no keys bring out a secret before the verdict, in any case" (
     twins.send_event(event)
     expect twins.look_alike()
   }
+}
+
+// A case that's in the book is opened at the start or from its row. The other two begin a new one.
+type Opening = at_start | from_row | from_new_case_row | from_summary
+
+fn World.press(edit self, keys: Str) {
+  @session.send_keys(keys)
+  _ = @screen()
+}
+
+// The screen is small, so that a page could be scrolled.
+fn small_world(take app: App) -> World { World { app, session: ui.Session.new((72, 18)) } }
+
+fn opened(number: CaseNumber, book: Book, opening: Opening) -> World {
+  if opening is :at_start { return small_world(App(number, book)) }
+  var world = small_world(App(if number == Int.max_value() { 1 } else { number + 1 }, book))
+  if opening is not :from_row { Random.below.answer_next(number - 1) }
+  world.press(match opening {
+    :from_row => "b{down}\r"
+    :from_new_case_row => "b\r"
+    else => "vtyn".repeat(note_count) + "ny"
+  })
+
+  world
+}
+
+// The twin with other secrets gets to the same note by `keys`, without ever being opened.
+fn expect_no_hint_on_opening(take other_case: Case, keys: Str, opening: Opening) {
+  var other = small_world(app_for(other_case))
+  other.press(keys)
+  real = opened(other.app.hearing.case_number(), other.app.book, opening)
+  var twins = Twins { real, other }
+  for next in ["", "\r", "/", escape, "w", "1", "?", "v", "1", "n", "p", "n"] {
+    expect twins.look_alike_after(next)
+  }
+
+  // To reach a summary, the real game had to add another case to its book.
+  expect twins.look_alike_after("b") == (opening is not :from_summary)
+}
+
+// These end on a full sheet, which is where the case would reopen.
+fn keys_to_reach(position: Position) -> Text {
+  "vtyn".repeat(position) + Habit.all.map(habit => "/{habit.usual}\r").join("") + "w"
+}
+
+test "a new case gives no hint of its first note's author or model, however it's opened" {
+  set_time_limit(120s)
+  other_case = with_other_secrets(Case(each(1..=12)), 0, 0, none)
+  expect_no_hint_on_opening(other_case, "", each(:at_start, :from_new_case_row, :from_summary))
+}
+
+test "nor does case 12, on whichever note it's reopened" {
+  set_time_limit(120s)
+  position = each(0..note_count)
+  other_case = with_other_secrets(Case(12), position, 0, none)
+  keys = each(keys_to_reach(position), "vtyn".repeat(position))
+  if keys.is_empty() { return }
+  expect_no_hint_on_opening(other_case, keys, each(:at_start, :from_row))
+}
+
+test "nor does any other case that's reopened" (
+  number: CaseNumber,
+  position: Position,
+  author: Seat,
+  model: Seat?,
+  is_from_row: Bool,
+) {
+  set_time_limit(120s)
+  other_case = with_other_secrets(Case(number), position, author, model)
+  opening: Opening = if is_from_row { :from_row } else { :at_start }
+  expect_no_hint_on_opening(other_case, keys_to_reach(position), opening)
 }

@@ -74,6 +74,9 @@ pub fn show(edit app: App) {
         and (old app).casebook_row is not none)
   }
 
+  // Nothing is done to a case between opening it and showing it.
+  claim casefile.Case.new never called or app.is_just_opened()
+
   ui.with_size((columns, rows) => {
     if columns < min_columns or rows < min_rows {
       too_small(edit app)
@@ -148,9 +151,9 @@ fn casebook_page(edit app: App, row: Size, width: Size) {
 // `chosen` is none for "New case".
 fn casebook_commands(edit app: App, chosen: CaseNumber?) {
   key_hints([("↑↓", "choose"), ("Enter", "open"), ("b Esc", "back"), ("q", "quit")])
-  if ui.is_pressed(:enter) { open_case(edit app, chosen) }
   if ui.is_pressed(:char('b')) or ui.is_pressed(:escape) { app.close_casebook() }
   quit_key(edit app)
+  if ui.is_pressed(:enter) { open_case(edit app, chosen) }
 }
 
 // Opens a random case if there's no number.
@@ -296,8 +299,8 @@ fn new_case_prompt(edit app: App) {
 
   // The page would still scroll, as it does under the other prompts.
   ignore_scroll_keys()
-  if ui.is_pressed(:char('y')) { open_case(edit app, none) }
   if ui.is_pressed(:escape) or ui.is_pressed(:char('n')) { app.close_prompt() }
+  if ui.is_pressed(:char('y')) { open_case(edit app, none) }
 }
 
 // Handles the one key that moves the case along, and returns its hint.
