@@ -27,15 +27,20 @@ fn decode(contents: [u8]) -> Book? {
   if checksum == crc.crc32(0, body) { bytes.try_decode<Book>(body) } else { none }
 }
 
-fn load(path: Path) -> Book {
+// Checks just the first line, since some other file may be too large to read whole. Returns none if
+// the file is missing or empty.
+fn open_casebook(path: Path) -> io.File? {
   file = file_details.open_regular_file(path) catch io.Error { reason: :missing, .. } {
-    return Book()
+    return none
   }
 
-  if file.size() == 0 { return Book() }
-
-  // Some other file may be too large to read whole.
+  if file.size() == 0 { return none }
   if file.read_exact(0, first_line.size) != copy first_line.bytes { fail NotACasebook {} }
+  file
+}
+
+fn load(path: Path) -> Book {
+  file = open_casebook(path) else return Book()
   decode(file.read_all()) else fail Damaged {}
 }
 
@@ -94,10 +99,10 @@ fn take_lock(lock: Path) {
 
 fn BookFile.write(self, book: Book) {
   @hold()
+  _ = open_casebook(@path)
   io.update(@path, wait: 0s, found => {
     // The lock doesn't stop someone from copying another book here, or removing the lock.
     if found is some(contents) and not contents.is_empty() {
-      if not contents.starts_with(first_line) { fail Trouble.not_a_casebook }
       earlier = decode(contents) else fail Trouble.damaged
       if not book.has_all_of(earlier) { fail Trouble.other_work }
     }
@@ -111,6 +116,7 @@ pub BookFile is Shelf {
     @write(book) catch e {
       return :failed(match e {
         Trouble(trouble) => trouble
+        NotACasebook(_) => :not_a_casebook
         io.Error(error) => :disk(error.reason)
       })
     }
