@@ -43,6 +43,12 @@ fn write_old_book() {
   io.save(".local/share/whowrote/casebook", book_file.encode(book))
 }
 
+fn check_time(step: Str, start: MonotonicTime, limit: Duration) {
+  taken = Clock.monotonic() - start
+  Console.print("{step}: {taken}")
+  if taken > limit { panic("{step} took {taken}") }
+}
+
 // Types the keys, and waits for the screen to show `text`, which mustn't take longer than `limit`.
 fn press(terminal: net.Conn, edit screen: tui.Pane, keys: Str, text: Str, limit: Duration) {
   start = Clock.monotonic()
@@ -52,9 +58,7 @@ fn press(terminal: net.Conn, edit screen: tui.Pane, keys: Str, text: Str, limit:
     _ = screen.push(output else panic("it didn't show {text}, but {screen.frame(0).text()}"))
   }
 
-  taken = Clock.monotonic() - start
-  Console.print("{text}: {taken}")
-  if taken > limit { panic("it took {taken} to show {text}") }
+  check_time("showing {text}", start, limit)
 }
 
 // Gives a verdict on this note of case 12, whose first note has a "while".
@@ -83,9 +87,13 @@ fn play(note: Int, time_to_start: Duration) {
   press(terminal, edit screen, "b\x1b[B\x1b[B\r", "Case closed", 1s)
   if screen.frame(0).text().contains("Not saved") { panic("it didn't save") }
 
+  // The first sitting has to save the whole book as it quits, and the second only to read it.
+  if note == 1 { io.remove(".local/share/whowrote/casebook") }
+  start = Clock.monotonic()
   terminal.add("q".bytes)
   while tasks.limit_waits(10s, () => terminal.next()) is not none {}
   if not exec.wait_for_end(child) is :exited(0) { panic("it didn't end cleanly") }
+  check_time("quitting", start, 1s)
 }
 
 fn main() {
