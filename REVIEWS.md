@@ -50,7 +50,7 @@ With all of these faults planted in a copy, the 98 claims still proved. None is 
 - Writers slip nine times in ten.
 
 ### For the owner to decide
-Each of these was seen, and is allowed by README.md and NOTES.md. The question at the top of NOTES.md is still open too.
+Each of these was seen. The owner has since had all four fixed, and settled that the game keeps no spare copy.
 1. **A damaged book "isn't a casebook".** With one bit changed or the last byte lost, none of 1,000 cases opens, and the game keeps no spare copy. The message is the same as for an unrelated file, so a player might delete it. The older game says the same of a sound book that today's has saved.
 2. **A failed save is tried again only at the next change.** If the eighth verdict says "Not saved" and the disk then recovers, `q` offers only to lose it or go back. Saving it takes a change in another case. Ctrl-C loses it without asking.
 3. **`q` doesn't notice that the book has gone.** Give a verdict, remove the book or copy an earlier one over it, and press `q`. The game quits with no warning, though it held the only copy of that verdict, and one more change would have saved it.
@@ -72,7 +72,7 @@ All of it was in the built program, and was chosen for what the second review le
 None was found.
 
 ### For the owner to decide
-Each of these was seen. The second review's four questions are still open too.
+Each of these was seen. The owner has since had the first two fixed, and settled that the third stays.
 1. **A stalled connection can give a verdict that nobody chose.** In case 12, press `v` and turn the mouse wheel, which sends Esc and `[<65;20;13M`. If 0.1 s passes after the `[`, or 1.2 s after the first `;`, the rest is read as keys. Its `2` accuses Ellery for good, and its `3` turns to Okafor's letters before the tally is shown. End and Ctrl-Right can give a verdict in the same way. The pause was put there on purpose, and should be rare: bursts of 1,500 turns of the wheel never did it, even behind a slow save.
 2. **"Not saved" never says why.** If the book can be written but its `.lock` file can't, the game starts as usual, and then every save fails. Nothing points at the lock, which README.md says "never needs removing". A disk without locks looks the same, as does `--book new/` when there's no such folder.
 3. **The mouse wheel scrolls the summary under "Start a new case?".** NOTES.md says that the keys that scroll do nothing there, and doesn't mention the wheel. It does no harm.
