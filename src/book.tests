@@ -1,5 +1,5 @@
 import ./shelf { FakeShelf, Shelf }
-import ./view { Player }
+import ./testing/player { Player }
 
 with Shelf = FakeShelf {}
 

@@ -1,5 +1,7 @@
 import ./shelf { FakeShelf, Shelf }
-import ./view { Player, down, escape, left, page_down, page_up, prose, right, up }
+import ./testing/keys { down, escape, left, page_down, page_up, right, up }
+import ./testing/player { Player }
+import ./view { prose }
 
 with Shelf = FakeShelf {}
 

@@ -4,7 +4,8 @@ import ./casebook { contents }
 import ./casefile { CaseNumber }
 import ./looking_back { labels }
 import ./shelf { FakeShelf, Shelf }
-import ./view { Player, prose }
+import ./testing/player { Player }
+import ./view { prose }
 
 with Shelf = FakeShelf {}
 

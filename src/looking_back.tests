@@ -1,6 +1,7 @@
 // Going back to an earlier note with p, and forward again with n.
 import ./shelf { FakeShelf, Shelf }
-import ./view { Player, prose }
+import ./testing/player { Player }
+import ./view { prose }
 
 with Shelf = FakeShelf {}
 

@@ -4,7 +4,7 @@ import ./app { bring_up_to_date }
 import ./book { Book }
 import ./book_file { decoded }
 import ./shelf { FakeShelf, Shelf }
-import ./view { Player }
+import ./testing/player { Player }
 
 with Shelf = FakeShelf {}
 

@@ -11,7 +11,7 @@ import ./main
 import ./old_books { finished, old_file, unfinished }
 import ./shelf { FakeShelf, Shelf }
 import ./sittings { press, start }
-import ./view { Player }
+import ./testing/player { Player }
 
 table Exit | key: Str | code: Int {
   q        | "q"      | 0

@@ -1,12 +1,9 @@
 // A consultant who knows only the rules and what's on the screen. They copy out the letters, count
 // by hand, check every figure that the game shows, and have to earn full credit. None of this uses
 // the game's own way of splitting or counting words.
-import extra/term_ui as ui
-import ./app { App }
-import ./book { Book }
 import ./casefile { CaseNumber }
 import ./shelf { FakeShelf, Shelf }
-import ./view
+import ./testing/player { Player }
 
 with Shelf = FakeShelf {}
 
@@ -25,12 +22,9 @@ const small_pairs: [(Str, Str)] = [
   (";", ":"),
 ]
 
-type Desk { app: App, session: ui.Session }
-
-fn Desk.press(edit self, keys: Str) -> List<Text> {
-  @session.send_keys(keys)
-  frame = @session.render((edit provider) => with ui.View = edit provider { view.show(edit @app) })
-  frame.text().lower_ascii().lines().map(line => Text(line.trim()))
+// The screen's lines after these keys, trimmed and in lower case.
+fn Player.lines_after(edit self, keys: Str) -> List<Text> {
+  @press(keys).lower_ascii().lines().map(line => Text(line.trim()))
 }
 
 fn count(text: Str, word: Str) -> Int {
@@ -70,25 +64,25 @@ fn check_counts(screen: [Text], texts: [Text]) -> List<Text> {
 }
 
 test "reading the screen is enough for full credit, and every count on it is right" {
-  var desk = Desk { app: App(each(1..=25), Book()), session: ui.Session.new((each(72, 100), 70)) }
-  letters = ["1", "2", "3", "4"].map(key => read_letters(desk.press(key)))
+  var player = Player(each(1..=25), (each(72, 100), 70))
+  letters = ["1", "2", "3", "4"].map(key => read_letters(player.lines_after(key)))
   for _ in 0..8 {
-    expect ["1", "2", "3", "4"].map(key => read_letters(desk.press(key))) == letters
-    note = read_note(desk.press(""))
+    expect ["1", "2", "3", "4"].map(key => read_letters(player.lines_after(key))) == letters
+    note = read_note(player.lines_after(""))
     var texts: List<Text> = [note]
     texts += letters
 
     used = small_pairs.filter(((a, b)) => count(note, a) + count(note, b) > 0)
     for (word, _) in used {
-      expect check_counts(desk.press("/{word}\r"), texts).has(word)
+      expect check_counts(player.lines_after("/{word}\r"), texts).has(word)
     }
 
-    expect check_counts(desk.press("w"), texts).size == 2 * used.size
+    expect check_counts(player.lines_after("w"), texts).size == 2 * used.size
 
     scores = letters.map(text => points(note, text))
     ranked = scores.sorted()
     leader = scores.find(ranked[3]) else panic("nobody has the top score")
-    tally = desk.press(if ranked[3] - ranked[2] >= 2 { "v{leader + 1}y" } else { "vty" })
+    tally = player.lines_after(if ranked[3] - ranked[2] >= 2 { "v{leader + 1}y" } else { "vty" })
 
     counted = check_counts(tally, texts)
     expect used.all(((word, _)) => counted.has(word))
@@ -101,10 +95,10 @@ test "reading the screen is enough for full credit, and every count on it is rig
       else => "by {lead} "
     })
 
-    _ = desk.press("n")
+    _ = player.press("n")
   }
 
-  expect desk.press("").any(line => line.starts_with("case closed: 80 of 80."))
+  expect player.lines_after("").any(line => line.starts_with("case closed: 80 of 80."))
 }
 
 // The form of each small habit that the text uses more often, or none for a tie.
@@ -184,32 +178,33 @@ test "in any case, the tally ticks the clues that score, and names those that de
   verdicts: [VerdictKey; 8],
 ) {
   set_time_limit(120s)
-  var desk = Desk { app: App(number, Book()), session: ui.Session.new((72, 70)) }
-  letters = ["1", "2", "3", "4"].map(key => leanings(read_letters(desk.press(key))))
-  tabs = desk.press("").first_where(line => line.ends_with("? rules  b book")) else panic("no tabs")
+  var player = Player(number, (72, 70))
+  letters = ["1", "2", "3", "4"].map(key => leanings(read_letters(player.lines_after(key))))
+  tabs = player.lines_after("").first_where(line => line.ends_with("? rules  b book"))
+    else panic("no tabs")
   ["1", a, "2", b, "3", c, "4", d, ..] = tabs.words().list() else panic("no names in {tabs}")
   for verdict in verdicts {
-    tally = desk.press(["v1y", "v2y", "v3y", "v4y", "vty"][verdict])
+    tally = player.lines_after(["v1y", "v2y", "v3y", "v4y", "vty"][verdict])
     note = leanings(read_note(tally))
     scoring = letters.map(writer => shared_forms(note, writer))
     expect ticked_forms(tally) == scoring
     expect true_standings([a, b, c, d], scoring)
       .any(sentence => tally.join(" ").contains(". {sentence} small habits "))
 
-    _ = desk.press("n")
+    _ = player.press("n")
   }
 }
 
 test "lining up any word of a note gives its true counts, whether or not it's a habit" {
   // The screen is tall enough to list every "the" without a scrollbar.
-  var desk = Desk { app: App(each(1..=6), Book()), session: ui.Session.new((72, 150)) }
-  var texts: List<Text> = [read_note(desk.press(""))]
-  texts += ["1", "2", "3", "4"].map(key => read_letters(desk.press(key)))
+  var player = Player(each(1..=6), (72, 150))
+  var texts: List<Text> = [read_note(player.lines_after(""))]
+  texts += ["1", "2", "3", "4"].map(key => read_letters(player.lines_after(key)))
   for spelling in texts[0].words() {
     word = spelling.trim_chars(ascii_set(".,;:!?"))
     if word.is_empty() { continue }
 
-    screen = desk.press("/{word}\r")
+    screen = player.lines_after("/{word}\r")
     heading = screen.find_where(line => line.contains(" habit ") and line.contains(" note "))
       else panic("no table for {word}")
     if screen[heading].starts_with("nobody's habit") {
@@ -240,9 +235,9 @@ test "in any case, the summary counts each habit that a writer's letters lean ag
   number: CaseNumber,
 ) {
   set_time_limit(120s)
-  var desk = Desk { app: App(number, Book()), session: ui.Session.new((72, 70)) }
-  letters = ["1", "2", "3", "4"].map(key => read_letters(desk.press(key)))
-  screen = desk.press("vtyn".repeat(8)).filter(line => not line.is_empty())
+  var player = Player(number, (72, 70))
+  letters = ["1", "2", "3", "4"].map(key => read_letters(player.lines_after(key)))
+  screen = player.lines_after("vtyn".repeat(8)).filter(line => not line.is_empty())
   entries = screen[..screen.size - 1].split_where(line => line.contains(", known for ")).list()
   expect entries.size == 5
   for seat, entry in entries[1..] {

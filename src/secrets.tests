@@ -1,56 +1,30 @@
 // Nothing tells the player the answer before the verdict. These tests press the same keys in two
 // cases that read alike and differ in their secrets, and compare the screens, colours included.
-import extra/term_ui as ui
-import extra/tui { Event, Run }
-import ./app { App, app_for }
 import ./book { Book }
 import ./casefile { Case, CaseNumber, note_count, with_other_secrets }
 import ./habits { Habit, Seat, writer_count }
 import ./shelf { FakeShelf, Shelf }
-import ./view { down }
+import ./testing/keys { down, escape }
+import ./testing/look_alikes { Choices, LookAlikes, Position, Screens }
+import ./testing/player { Player }
 
 with Shelf = FakeShelf {}
 
 type Secret = author | model | whether_imitation
-type Position = Int where 0 <= it < note_count
-type Choices = List<u8> where it.size <= 30
 
-const escape = "\x1b"
-
-type World { app: App, session: ui.Session = ui.Session.new((80, 60)) }
-
-fn World.screen(edit self) -> List<List<Run>> {
-  @session.render((edit provider) => with ui.View = edit provider { view.show(edit @app) }).runs()
-}
-
-type Twins { real: World, other: World }
+fn are_same(screens: Screens) -> Bool { screens[0] == screens[1] }
 
 // Plays both cases as far as the note at `position`, which is the first whose author may differ.
-fn Twins.new(case: Case, position: Position, author: Seat, model: Seat?) -> Twins {
-  var twins = Twins {
-    real: World { app: app_for(case) },
-    other: World { app: app_for(with_other_secrets(case, position, author, model)) },
-  }
+fn twins_at(case: Case, position: Position, author: Seat, model: Seat?) -> LookAlikes {
+  cases = [case, with_other_secrets(case, position, author, model)]
+  var twins = LookAlikes { players: cases.map(version => Player.of_altered(version, (80, 60))) }
 
-  expect twins.look_alike()
+  expect are_same(twins.screens())
   for _ in 0..position {
-    expect twins.look_alike_after("vty") and twins.look_alike_after("n")
+    expect are_same(twins.press("vty")) and are_same(twins.press("n"))
   }
 
   twins
-}
-
-fn Twins.look_alike(edit self) -> Bool { @real.screen() == @other.screen() }
-
-fn Twins.look_alike_after(edit self, keys: Str) -> Bool {
-  @real.session.send_keys(keys)
-  @other.session.send_keys(keys)
-  @look_alike()
-}
-
-fn Twins.send_event(edit self, event: Event) {
-  @real.session.send_event(event)
-  @other.session.send_event(event)
 }
 
 test "no page or prompt depends on a note's author or model, until its verdict" {
@@ -65,21 +39,21 @@ test "no page or prompt depends on a note's author or model, until its verdict" 
     :whether_imitation => model = if model is none { other_model } else { none }
   }
 
-  var twins = Twins(case, position, author, model)
+  var twins = twins_at(case, position, author, model)
   for keys in ["?", "1", "2", "3", "4", "\r", "/", "the\r", "w"] {
-    expect twins.look_alike_after(keys)
+    expect are_same(twins.press(keys))
   }
 
-  for habit in Habit.all { expect twins.look_alike_after("/{habit.usual}\r") }
+  for habit in Habit.all { expect are_same(twins.press("/{habit.usual}\r")) }
   for keys in ["w", "1", "2", "3", "4", "b", "b", "q", escape, "v"] {
-    expect twins.look_alike_after(keys)
+    expect are_same(twins.press(keys))
   }
 
   for choice in ["1", "2", "3", "4", "t"] {
-    for keys in [choice, "n", "v"] { expect twins.look_alike_after(keys) }
+    for keys in [choice, "n", "v"] { expect are_same(twins.press(keys)) }
   }
 
-  expect not twins.look_alike_after("ty")
+  expect not are_same(twins.press("ty"))
 }
 
 test "no keys bring out a secret before the verdict, in any case" (
@@ -92,58 +66,41 @@ test "no keys bring out a secret before the verdict, in any case" (
 ) {
   set_time_limit(120s)
   Shelf.is_broken = saving_fails
-  var twins = Twins(Case(number), position, author, model)
-  for choice in choices {
-    events = twins.real.session.active_events()
-    expect events == twins.other.session.active_events()
-    event = events[choice % events.size]
-
-    // That would give the verdict.
-    if event is :key(:char('y'), _) and twins.real.app.prompt is some(:confirm(_)) { continue }
-
-    // That would leave the altered case.
-    if event is :key(:enter, _) and twins.real.app.casebook_row is not none { continue }
-    twins.send_event(event)
-    expect twins.look_alike()
-  }
+  var twins = twins_at(Case(number), position, author, model)
+  twins.press_drawn_keys(choices, screens => { expect are_same(screens) })
 }
 
 // A case that's in the book is opened at the start or from its row. The other two begin a new one.
 type Opening = at_start | from_row | from_new_case_row | from_summary
 
-fn World.press(edit self, keys: Str) {
-  @session.send_keys(keys)
-  _ = @screen()
-}
-
 // The screen is small, so that a page could be scrolled.
-fn small_world(take app: App) -> World { World { app, session: ui.Session.new((72, 18)) } }
+const small_screen = (72, 18)
 
-fn opened(number: CaseNumber, book: Book, opening: Opening) -> World {
-  if opening is :at_start { return small_world(App(number, book)) }
-  var world = small_world(App(if number == Int.max_value() { 1 } else { number + 1 }, book))
+fn opened(number: CaseNumber, book: Book, opening: Opening) -> Player {
+  if opening is :at_start { return Player(number, small_screen, book) }
+  var player = Player(if number == Int.max_value() { 1 } else { number + 1 }, small_screen, book)
   if opening is not :from_row { Random.below.answer_next(number - 1) }
-  world.press(match opening {
+  _ = player.press(match opening {
     :from_row => "b{down}\r"
     :from_new_case_row => "b\r"
     else => "vtyn".repeat(note_count) + "ny"
   })
 
-  world
+  player
 }
 
 // The twin with other secrets gets to the same note by `keys`, without ever being opened.
 fn expect_no_hint_on_opening(take other_case: Case, keys: Str, opening: Opening) {
-  var other = small_world(app_for(other_case))
-  other.press(keys)
+  var other = Player.of_altered(other_case, small_screen)
+  _ = other.press(keys)
   real = opened(other.app.hearing.case_number(), other.app.book, opening)
-  var twins = Twins { real, other }
+  var twins = LookAlikes { players: [real, other] }
   for next in ["", "\r", "/", escape, "w", "1", "?", "v", "1", "n", "p", "n"] {
-    expect twins.look_alike_after(next)
+    expect are_same(twins.press(next))
   }
 
   // To reach a summary, the real game had to add another case to its book.
-  expect twins.look_alike_after("b") == (opening is not :from_summary)
+  expect are_same(twins.press("b")) == (opening is not :from_summary)
 }
 
 // These end on a full sheet, which is where the case would reopen.

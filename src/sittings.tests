@@ -11,7 +11,7 @@ import ./casebook { case_rows, contents, verdict_keys }
 import ./looking_back { labels }
 import ./main
 import ./old_books { finished, old_file, unfinished }
-import ./view { down, escape }
+import ./testing/keys { down, escape }
 
 pub fn frame(game: HostProcess) -> tui.Frame {
   var pane = tui.Pane.new(80, 24, 0)

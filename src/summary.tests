@@ -3,7 +3,8 @@ import ./casefile { Case, CaseNumber, Note }
 import ./cast { Writer }
 import ./hearing { Verdict }
 import ./shelf { FakeShelf, Shelf }
-import ./view { Player, prose }
+import ./testing/player { Player }
+import ./view { prose }
 
 with Shelf = FakeShelf {}
 

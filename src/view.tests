@@ -1,36 +1,13 @@
-// A Session runs the view with no terminal.
 import system { FsError }
 import ./book { Book }
-import ./casefile { Case, CaseNumber }
+import ./casefile { Case }
 import ./habits { Habit }
 import ./hearing { whole_case }
 import ./shelf { FakeShelf, Shelf, Trouble }
+import ./testing/keys { down, escape, left, page_down, page_up, right, up }
+import ./testing/player { Player }
 
 with Shelf = FakeShelf {}
-
-pub const up = "\x1b[A"
-pub const down = "\x1b[B"
-pub const right = "\x1b[C"
-pub const left = "\x1b[D"
-pub const page_up = "\x1b[5~"
-pub const page_down = "\x1b[6~"
-pub const escape = "\x1b"
-
-pub type Player { pub app: App, pub session: ui.Session }
-
-pub fn Player.new(number: CaseNumber, size: (Int, Int) = (80, 24), book: Book = Book()) -> Player {
-  Player { app: App(number, book), session: ui.Session.new(size) }
-}
-
-fn Player.frame(edit self) -> tui.Frame {
-  @session.render((edit provider) => with ui.View = edit provider { show(edit @app) })
-}
-
-// Returns the text on the screen after these keys are typed.
-pub fn Player.press(edit self, keys: Str) -> Text {
-  @session.send_keys(keys)
-  @frame().text()
-}
 
 // The words on a screen, without its borders and line breaks.
 pub fn prose(screen: Str) -> Text { screen.replace("│", " ").words().list().join(" ") }
@@ -459,8 +436,7 @@ test "no keys change the case, or put the cursor off the note" (choices: List<u8
   for choice in choices {
     // From here, y would begin another case.
     if player.app.prompt == :new_case { return }
-    events = player.session.active_events()
-    event = events[choice % events.size]
+    event = player.drawn_event(choice)
 
     // So would Enter on "New case".
     if event is :key(:enter, _) and player.app.casebook_row == 0 { continue }
