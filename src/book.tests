@@ -1,4 +1,5 @@
 import ./shelf { FakeShelf, Shelf }
+import ./testing/keys { decline_all, decline_notes }
 import ./testing/player { Player }
 
 with Shelf = FakeShelf {}
@@ -22,7 +23,7 @@ test "the book keeps each verdict with the sheet that it had, and the next note'
 
 test "the book keeps whom each note imitates, once it has a verdict" {
   var player = Player(12)
-  _ = player.press("vtyn".repeat(6) + "/while\r")
+  _ = player.press(decline_notes(6) + "/while\r")
   expect player.app.book.rulings(12).map(ruling => ruling.guise)
     == [:own, :own, :own, :imitating(0), :imitating(0), :imitating(1)]
 }
@@ -74,7 +75,7 @@ test "an unfinished case reopens on the sheet of its first note without a verdic
 
 test "a finished case reopens on its summary, and can't be played again" {
   var player = Player(2)
-  summary = player.press("vtyn".repeat(8))
+  summary = player.press(decline_all)
   var again = Player(2, book: player.app.book)
   expect again.press("") == summary
   for _ in 0..8 { expect again.press("pv") == player.press("p") }
@@ -84,7 +85,7 @@ test "a finished case reopens on its summary, and can't be played again" {
 
 test "a case that isn't in the book opens on the rules, and a new case keeps the book" {
   var player = Player(2)
-  expect player.press("vtyn".repeat(8) + "ny").contains("The margin is 2 points.")
+  expect player.press(decline_all + "ny").contains("The margin is 2 points.")
   expect player.app.book.verdicts(2).size == 8
   var other = Player(12, book: player.app.book), fresh = Player(12)
   expect other.press("") == fresh.press("")

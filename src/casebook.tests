@@ -1,5 +1,7 @@
 import ./shelf { FakeShelf, Shelf }
-import ./testing/keys { down, escape, left, page_down, page_up, right, up }
+import ./testing/keys {
+  decline_all, down, escape, judge_notes, left, page_down, page_up, right, up,
+}
 import ./testing/player { Player }
 import ./view { prose }
 
@@ -21,7 +23,7 @@ fn first_sitting() -> Player {
 // And then on the summary of case 2.
 fn second_sitting() -> Player {
   var player = Player(2, (72, 18), first_sitting().app.book)
-  _ = player.press("vtyn".repeat(8))
+  _ = player.press(decline_all)
   player
 }
 
@@ -67,9 +69,6 @@ pub fn case_rows(screen: Str) -> List<Text> {
   screen.lines().map(line => Text(line.trim())).filter(line => line.starts_with("Case "))
 }
 
-// The keys that give these verdicts, each of which is a writer's number or t.
-pub fn verdict_keys(verdicts: Str) -> Text { verdicts.char_list().map(key => "v{key}yn").join("") }
-
 test "a row ends with how many imitations were put down to the writer who was imitated" {
   (number, verdicts, row) = each(
     (2, "32133231", "Case 2  The Regatta Cup    8 of 8  Credit 26  Fooled by 4 of 4"),
@@ -77,7 +76,7 @@ test "a row ends with how many imitations were put down to the writer who was im
     (12, "ttt122t2", "Case 12  The Paste Tiara    8 of 8  Credit 36  Fooled by 2 of 4"),
   )
   var player = Player(number, (72, 18))
-  expect case_rows(player.press(verdict_keys(verdicts) + "b")) == [row]
+  expect case_rows(player.press(judge_notes(verdicts) + "b")) == [row]
 }
 
 test "an unfinished case's figure counts a note only once it has a verdict" {
@@ -86,15 +85,15 @@ test "an unfinished case's figure counts a note only once it has a verdict" {
   figures = ["0 of 0", "0 of 0", "0 of 0", "0 of 0", "1 of 1", "1 of 2", "2 of 3"]
   for at, key in "ttt122t".char_list() {
     expect case_rows(player.press("b"))[0].ends_with("Fooled by {figures[at]}")
-    _ = player.press("bv{key}yn")
+    _ = player.press("b" + judge_notes("{key}"))
   }
 }
 
 test "Fooled starts in the same column, whatever the credit" {
   var first = Player(3)
-  _ = first.press(verdict_keys("tttttttt"))
+  _ = first.press(decline_all)
   var player = Player(1, (72, 18), first.app.book)
-  expect case_rows(player.press(verdict_keys("33333333") + "b")) == [
+  expect case_rows(player.press(judge_notes("33333333") + "b")) == [
     "Case 1  The Golden Trowel  8 of 8  Credit 0   Fooled by 1 of 4",
     "Case 3  The Golden Trowel  8 of 8  Credit 38  Fooled by 0 of 5",
   ]
@@ -102,7 +101,7 @@ test "Fooled starts in the same column, whatever the credit" {
 
 test "the longest case number costs the row only some of its title" {
   var player = Player(Int.max_value(), (72, 18))
-  [row] = case_rows(player.press(verdict_keys("44444444") + "b")) else panic("not one row")
+  [row] = case_rows(player.press(judge_notes("44444444") + "b")) else panic("not one row")
   expect row.starts_with("Case 9223372036854775807  The ")
   expect row.ends_with("  8 of 8  Credit 23  Fooled by 2 of 4")
 }
@@ -150,15 +149,15 @@ test "a case opens at the top of its page, however far the last one was scrolled
   var player = Player(3, (72, 18), second_sitting().app.book)
   (keys, top) = each<(Text, Text)>(
     ("jjb\r", "You are the court's"),
-    ("vtyn".repeat(8) + "jjb{down}\r", "Case closed"),
-    ("vtyn".repeat(8) + "jjb{down}{down}\r", "Case closed"),
+    (decline_all + "jjb{down}\r", "Case closed"),
+    (decline_all + "jjb{down}{down}\r", "Case closed"),
   )
   expect prose(player.press(keys)).contains(top)
 }
 
 test "b doesn't open the casebook from a prompt" {
   var player = Player(2)
-  expect not player.press(each("v", "vt", "/", "vtyn".repeat(8) + "n") + "b").contains("Casebook")
+  expect not player.press(each("v", "vt", "/", decline_all + "n") + "b").contains("Casebook")
 }
 
 test "the keys that play a case do nothing in the casebook" {

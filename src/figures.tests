@@ -2,8 +2,10 @@
 // alone.
 import ./casebook { contents }
 import ./casefile { CaseNumber }
+import ./hearing { Verdict }
 import ./looking_back { labels }
 import ./shelf { FakeShelf, Shelf }
+import ./testing/keys { verdict_keys }
 import ./testing/player { Player }
 import ./view { prose }
 
@@ -26,7 +28,7 @@ const pairs: [(Str, Str)] = [
 ]
 
 // Each bit of `looked_up` stands for one of `pairs`.
-type Turn { looked_up: u16, verdict: u8? }
+type Turn { looked_up: u16, verdict: Verdict? }
 type Turns = List<Turn> where it.size <= 10
 type Sittings = List<(CaseNumber, Turns)> where it.size <= 3
 
@@ -36,7 +38,7 @@ fn keys_for(turn: Turn) -> Text {
     if ((turn.looked_up >> at) & 1) == 1 { keys.add("/{word}\r") }
   }
 
-  if turn.verdict is some(choice) { keys.add(["v1y", "v2y", "v3y", "v4y", "vty"][choice % 5]) }
+  if turn.verdict is some(verdict) { keys.add(verdict_keys(verdict)) }
   keys + "wn"
 }
 
@@ -122,6 +124,6 @@ test "every figure in the casebook matches the tallies that can be reopened" (si
 
 test "a habit that was never missed isn't listed, and nor is a striking one" {
   var player = Player(12)
-  page = contents(player.press(keys_for(Turn { looked_up: 0xffe, verdict: 4 }) + "b"))
+  page = contents(player.press(keys_for(Turn { looked_up: 0xffe, verdict: :too_thin }) + "b"))
   expect page.filter(line => line.contains(" vs ")) == ["while vs whilst: missed 1 of 1"]
 }

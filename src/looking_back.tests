@@ -1,5 +1,6 @@
 // Going back to an earlier note with p, and forward again with n.
 import ./shelf { FakeShelf, Shelf }
+import ./testing/keys { decline_all }
 import ./testing/player { Player }
 import ./view { prose }
 
@@ -35,7 +36,7 @@ test "p on note 1 doesn't even turn the page" {
 
 test "p goes from the summary to note 1, and n back again, with the whole case's credit on top" {
   var player = Player(2)
-  summary = player.press("vtyn".repeat(8))
+  summary = player.press(decline_all)
   for note in reverse 1..9 {
     screen = player.press("p")
     expect screen.contains("({note} of 8)") and screen.contains("Credit 38")
@@ -49,6 +50,6 @@ test "p goes from the summary to note 1, and n back again, with the whole case's
 
 test "the smallest screen shows p among all of its key hints" {
   var player = Player(12, (72, 18))
-  screen = player.press(each("", "vty", "vtyn", "vtyn".repeat(8), "vtyn".repeat(8) + "p"))
+  screen = player.press(each("", "vty", "vtyn", decline_all, decline_all + "p"))
   expect screen.contains("p back") and screen.trim_end().ends_with("q quit")
 }

@@ -2,6 +2,7 @@
 import sockets { FakeSignals }
 import system { FakeDisk, FakeEnv, FakeLog, FakeStdin, FakeStdout }
 import unix { FakeTerminal }
+import ./testing/keys { decline_all }
 
 const default_book: Path = "/home/jo/.local/share/whowrote/casebook"
 
@@ -77,7 +78,7 @@ test "Esc closes every prompt, even if the next key arrives with it" {
 test "Esc backs out of a new case, and Ctrl-C still ends the program while it asks" {
   run_as_written()
   Env.arguments = ["--case", "2"]
-  Stdin.after(1s, "vtyn".repeat(8) + "n")
+  Stdin.after(1s, decline_all + "n")
   (keys, exit_code) = each(("\x1bq", 0), ("q", 130))
   Stdin.after(2s, keys)
   Stdin.after(3s, "\x03")

@@ -4,6 +4,7 @@ import ./app { bring_up_to_date }
 import ./book { Book }
 import ./book_file { decoded }
 import ./shelf { FakeShelf, Shelf }
+import ./testing/keys { decline_all, judge_notes }
 import ./testing/player { Player }
 
 with Shelf = FakeShelf {}
@@ -43,7 +44,7 @@ fn played(sittings: [(Int, Text)]) -> Book {
 
 test "an old book becomes the one that the same keys give today" {
   (saved, sittings) = each<(Str, List<(Int, Text)>)>(
-    (finished, [(3, "vtyn".repeat(8)), (1, "v3yn".repeat(8))]),
+    (finished, [(3, decline_all), (1, judge_notes("33333333"))]),
     (
       unfinished,
       [

@@ -11,6 +11,7 @@ import ./main
 import ./old_books { finished, old_file, unfinished }
 import ./shelf { FakeShelf, Shelf }
 import ./sittings { press, start }
+import ./testing/keys { decline_notes }
 import ./testing/player { Player }
 
 table Exit | key: Str | code: Int {
@@ -42,7 +43,7 @@ fn rows_at_next_start() -> List<Text> { case_rows(press(start("--book book"), "b
 test "quitting saves a verdict that wasn't saved, if the trouble has passed" with scenarios {
   scenarios.run(main.main, autostart: false, () => {
     game = start("--book book --case 12")
-    _ = press(game, "vtyn".repeat(7), "(8 of 8)")
+    _ = press(game, decline_notes(7), "(8 of 8)")
     aside = book_bytes()
     remove_file("book")
     make_folder("book")

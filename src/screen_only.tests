@@ -2,7 +2,9 @@
 // by hand, check every figure that the game shows, and have to earn full credit. None of this uses
 // the game's own way of splitting or counting words.
 import ./casefile { CaseNumber }
+import ./hearing { Verdict }
 import ./shelf { FakeShelf, Shelf }
+import ./testing/keys { decline_all, verdict_keys }
 import ./testing/player { Player }
 
 with Shelf = FakeShelf {}
@@ -82,7 +84,8 @@ test "reading the screen is enough for full credit, and every count on it is rig
     scores = letters.map(text => points(note, text))
     ranked = scores.sorted()
     leader = scores.find(ranked[3]) else panic("nobody has the top score")
-    tally = player.lines_after(if ranked[3] - ranked[2] >= 2 { "v{leader + 1}y" } else { "vty" })
+    verdict: Verdict = if ranked[3] - ranked[2] >= 2 { :name(leader) } else { :too_thin }
+    tally = player.lines_after(verdict_keys(verdict))
 
     counted = check_counts(tally, texts)
     expect used.all(((word, _)) => counted.has(word))
@@ -171,11 +174,9 @@ fn ticked_forms(tally: [Text]) -> List<List<Str>> {
   ticked
 }
 
-type VerdictKey = Int where 0 <= it <= 4
-
 test "in any case, the tally ticks the clues that score, and names those that decided it" (
   number: CaseNumber,
-  verdicts: [VerdictKey; 8],
+  verdicts: [Verdict; 8],
 ) {
   set_time_limit(120s)
   var player = Player(number, (72, 70))
@@ -184,7 +185,7 @@ test "in any case, the tally ticks the clues that score, and names those that de
     else panic("no tabs")
   ["1", a, "2", b, "3", c, "4", d, ..] = tabs.words().list() else panic("no names in {tabs}")
   for verdict in verdicts {
-    tally = player.lines_after(["v1y", "v2y", "v3y", "v4y", "vty"][verdict])
+    tally = player.lines_after(verdict_keys(verdict))
     note = leanings(read_note(tally))
     scoring = letters.map(writer => shared_forms(note, writer))
     expect ticked_forms(tally) == scoring
@@ -237,7 +238,7 @@ test "in any case, the summary counts each habit that a writer's letters lean ag
   set_time_limit(120s)
   var player = Player(number, (72, 70))
   letters = ["1", "2", "3", "4"].map(key => read_letters(player.lines_after(key)))
-  screen = player.lines_after("vtyn".repeat(8)).filter(line => not line.is_empty())
+  screen = player.lines_after(decline_all).filter(line => not line.is_empty())
   entries = screen[..screen.size - 1].split_where(line => line.contains(", known for ")).list()
   expect entries.size == 5
   for seat, entry in entries[1..] {

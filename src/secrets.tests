@@ -4,7 +4,7 @@ import ./book { Book }
 import ./casefile { Case, CaseNumber, note_count, with_other_secrets }
 import ./habits { Habit, Seat, writer_count }
 import ./shelf { FakeShelf, Shelf }
-import ./testing/keys { down, escape }
+import ./testing/keys { decline_all, decline_notes, down, escape }
 import ./testing/look_alikes { Choices, LookAlikes, Position, Screens }
 import ./testing/player { Player }
 
@@ -83,7 +83,7 @@ fn opened(number: CaseNumber, book: Book, opening: Opening) -> Player {
   _ = player.press(match opening {
     :from_row => "b{down}\r"
     :from_new_case_row => "b\r"
-    else => "vtyn".repeat(note_count) + "ny"
+    else => decline_all + "ny"
   })
 
   player
@@ -105,7 +105,7 @@ fn expect_no_hint_on_opening(take other_case: Case, keys: Str, opening: Opening)
 
 // These end on a full sheet, which is where the case would reopen.
 fn keys_to_reach(position: Position) -> Text {
-  "vtyn".repeat(position) + Habit.all.map(habit => "/{habit.usual}\r").join("") + "w"
+  decline_notes(position) + Habit.all.map(habit => "/{habit.usual}\r").join("") + "w"
 }
 
 test "a new case gives no hint of its first note's author or model, however it's opened" {
@@ -118,7 +118,7 @@ test "nor does case 12, on whichever note it's reopened" {
   set_time_limit(120s)
   position = each(0..note_count)
   other_case = with_other_secrets(Case(12), position, 0, none)
-  keys = each(keys_to_reach(position), "vtyn".repeat(position))
+  keys = each(keys_to_reach(position), decline_notes(position))
   if keys.is_empty() { return }
   expect_no_hint_on_opening(other_case, keys, each(:at_start, :from_row))
 }

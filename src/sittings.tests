@@ -7,11 +7,11 @@ import server/scenarios {
   start_command, write_file,
 }
 import ./book_file { decoded }
-import ./casebook { case_rows, contents, verdict_keys }
+import ./casebook { case_rows, contents }
 import ./looking_back { labels }
 import ./main
 import ./old_books { finished, old_file, unfinished }
-import ./testing/keys { down, escape }
+import ./testing/keys { decline_all, down, escape, judge_notes }
 
 pub fn frame(game: HostProcess) -> tui.Frame {
   var pane = tui.Pane.new(80, 24, 0)
@@ -85,7 +85,7 @@ test "the casebook outlasts each game, which opens the unfinished case unless to
     kill(first)
 
     second = start("--book book --case 2")
-    casebook = press(second, "vtyn".repeat(8) + "b", "perhaps vs maybe: missed 6 of 7")
+    casebook = press(second, decline_all + "b", "perhaps vs maybe: missed 6 of 7")
     kill(second)
 
     third = start("--book book")
@@ -243,7 +243,7 @@ test "an old book's cases get their figures unopened, and keep them after a kill
       "Case 1   The Golden Trowel  8 of 8  Credit 0   Fooled by 1 of 4",
       "Case 3   The Golden Trowel  8 of 8  Credit 38  Fooled by 0 of 5",
     ]
-    expect case_rows(press(game, "b{verdict_keys("ttt122t2")}b", "Credit 36  Fooled")) == rows
+    expect case_rows(press(game, "b{judge_notes("ttt122t2")}b", "Credit 36  Fooled")) == rows
     kill(game)
     expect case_rows(press(start("--book book"), "b", "New case")) == rows
   })
@@ -252,7 +252,7 @@ test "an old book's cases get their figures unopened, and keep them after a kill
 test "a case's figure is the same after the game is killed" with scenarios {
   scenarios.run(main.main, autostart: false, () => {
     game = start("--book book --case 12")
-    _ = press(game, verdict_keys("ttt122t2"), "Case closed")
+    _ = press(game, judge_notes("ttt122t2"), "Case closed")
     kill(game)
     expect case_rows(press(start("--book book"), "b", "New case"))
       == ["Case 12  The Paste Tiara    8 of 8  Credit 36  Fooled by 2 of 4"]
@@ -263,11 +263,11 @@ test "a save doesn't overwrite an old book that has other verdicts on the same n
     with scenarios {
   scenarios.run(main.main, autostart: false, () => {
     game = start("--book book --case 3")
-    _ = press(game, "vtyn".repeat(8), "Case closed")
+    _ = press(game, decline_all, "Case closed")
     kill(game)
 
     again = start("--book book --case 1")
-    _ = press(again, "v3yn".repeat(7), "(8 of 8)")
+    _ = press(again, judge_notes("3333333"), "(8 of 8)")
     write_file("book", old_file(finished))
     (keys, is_same) = each(("v3y", true), ("v2y", false))
     expect press(again, keys, "wrote it").contains("Not saved") != is_same

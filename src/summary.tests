@@ -3,14 +3,11 @@ import ./casefile { Case, CaseNumber, Note }
 import ./cast { Writer }
 import ./hearing { Verdict }
 import ./shelf { FakeShelf, Shelf }
+import ./testing/keys { decline_all, verdict_keys }
 import ./testing/player { Player }
 import ./view { prose }
 
 with Shelf = FakeShelf {}
-
-fn keys_for(verdict: Verdict) -> Text {
-  if verdict is :name(seat) { "v{seat + 1}y" } else { "vty" }
-}
 
 fn expected_outcome(note: Note, verdict: Verdict) -> (Str, Int) {
   match (verdict, note.evidence.finding()) {
@@ -48,7 +45,7 @@ test "each tally and the summary give the real authors, models and credit" (
 
     rows.add(" ")
 
-    tally = prose(player.press(keys_for(verdict)))
+    tally = prose(player.press(verdict_keys(verdict)))
     expect tally.contains("{headline}. ") and tally.contains(" Credit {total} ")
     _ = player.press("n")
   }
@@ -80,7 +77,7 @@ fn true_entries(writer: Writer) -> List<Text> {
 test "the summary lists the habits that each writer had from the start" (number: CaseNumber) {
   set_time_limit(120s)
   var player = Player(number, (72, 60))
-  screen = prose(player.press("vtyn".repeat(8)))
+  screen = prose(player.press(decline_all))
   for writer in Case(number).cast.writers {
     expect true_entries(writer).any(entry => screen.contains(entry))
   }
@@ -89,7 +86,7 @@ test "the summary lists the habits that each writer had from the start" (number:
 // The summary's lines, without the title bar, the tabs, the key hints or blank lines.
 fn summary_of(number: CaseNumber) -> List<Text> {
   var player = Player(number, (80, 60))
-  lines = player.press("vtyn".repeat(8)).lines().map(line => Text(line.trim()))
+  lines = player.press(decline_all).lines().map(line => Text(line.trim()))
   lines[2..lines.size - 1].filter(line => not line.is_empty())
 }
 
@@ -119,7 +116,7 @@ test "in case 3, Corvin and Okafor slipped, and the smallest screen scrolls to b
   expect summary.count(line => line.contains("Slipped")) == 2
 
   var player = Player(3, (72, 18))
-  screen = player.press("vtyn".repeat(8) + "jjjj")
+  screen = player.press(decline_all + "jjjj")
   expect screen.contains(corvin) and screen.contains(okafor)
 }
 
@@ -148,7 +145,7 @@ test "in case 2, nobody's letters lean against a habit" {
 
 test "no other page tells of a slip, even after the summary" {
   var player = Player(1, (80, 60))
-  _ = player.press(each("", "vty", "vtyn".repeat(8)))
+  _ = player.press(each("", "vty", decline_all))
   for keys in ["?", "1", "2", "3", "4", "/though\r", "w"] {
     expect not player.press(keys).contains("Slipped")
   }

@@ -4,7 +4,7 @@ import ./casefile { Case }
 import ./habits { Habit }
 import ./hearing { whole_case }
 import ./shelf { FakeShelf, Shelf, Trouble }
-import ./testing/keys { down, escape, left, page_down, page_up, right, up }
+import ./testing/keys { decline_all, down, escape, left, page_down, page_up, right, up }
 import ./testing/player { Player }
 
 with Shelf = FakeShelf {}
@@ -83,7 +83,7 @@ test "j scrolls to the last letter, and another page starts at the top" {
 
 test "on the smallest screen, either pair of keys scrolls past every line of a page, and back" {
   (forward, back) = each(("j", "k"), (page_down, page_up))
-  keys = each("?", "1", "/the\r", "vty", "vtyn".repeat(8))
+  keys = each("?", "1", "/the\r", "vty", decline_all)
   var player = Player(12, (72, 18))
   top = player.press(keys)
   var seen = prose(top)
@@ -308,7 +308,7 @@ test "the tally stars the clues that weren't lined up before the verdict" {
 
 test "a case ends with a summary, and then another begins" {
   var player = Player(5)
-  screen = player.press("vtyn".repeat(8))
+  screen = player.press(decline_all)
   thin = Case(5).notes.count(note => note.evidence.finding() is none)
   expect screen.contains("Case closed: {10 * thin + 3 * (8 - thin)} of 80.")
   expect screen.count("Rightly declined") == thin and screen.count("Too cautious") == 8 - thin
@@ -319,7 +319,7 @@ fn above_bottom_line(screen: Str) -> Str { screen.trim_end().cut_last('\n').0 }
 
 test "n on the summary asks first, and n or Esc goes back to it" {
   var player = Player(2, each((80, 24), (72, 18)))
-  summary = player.press("vtyn".repeat(8) + each("", "j"))
+  summary = player.press(decline_all + each("", "j"))
   question = player.press("n")
   expect question.contains("Start a new case?") and not summary.contains("Start a new case?")
   expect above_bottom_line(question) == above_bottom_line(summary)
@@ -329,7 +329,7 @@ test "n on the summary asks first, and n or Esc goes back to it" {
 test "the game's other keys do nothing while it asks about a new case" {
   // The summary is scrolled partway, so that it could move in either direction.
   var player = Player(2, (72, 18))
-  question = player.press("vtyn".repeat(8) + "jn")
+  question = player.press(decline_all + "jn")
   var keys: List<Text> = ["\r", "\t", up, down, left, right, page_up, page_down]
   for char in ' '..='~' {
     if char is not 'y' | 'n' { keys.push("{Char(char)}") }
@@ -342,7 +342,7 @@ test "the game's other keys do nothing while it asks about a new case" {
 
 test "however often n is pressed, the summary isn't lost, and y alone doesn't lose it" {
   var player = Player(2)
-  screen = player.press("vtyn".repeat(8) + "y" + "n".repeat(each(0..6)))
+  screen = player.press(decline_all + "y" + "n".repeat(each(0..6)))
   expect screen.contains("case 2 ") and screen.contains("Case closed: 38 of 80.")
 }
 
@@ -355,7 +355,7 @@ test "case 12 has the row that README.md quotes" {
 
 test "declining every note of case 12 is right for notes 1, 2 and 4" {
   var player = Player(12)
-  screen = prose(player.press("vtyn".repeat(8)))
+  screen = prose(player.press(decline_all))
   expect screen.contains("Case closed: 45 of 80.")
   expect [1, 2, 4].all(note => screen.contains("Note {note} Rightly declined"))
   expect screen.count("Rightly declined") == 3
@@ -371,7 +371,7 @@ test "the title bar adds up the credit as it's earned" {
 
 // Keys that make a change, and end on each kind of page.
 fn each_page() -> Text {
-  each("/till\r", "/till\rw", "vty", "vtyn", "vty1", "vty?", "vtyb", "vtyn".repeat(8), "vtyb\r")
+  each("/till\r", "/till\rw", "vty", "vtyn", "vty1", "vty?", "vtyb", decline_all, "vtyb\r")
 }
 
 test "q quits at once if everything is saved" {
@@ -415,7 +415,7 @@ test "the title bar has room for the warning beside the longest number" {
   Shelf.is_broken = true
   number = Int.max_value() - each(0..8)
   var player = Player(number, (72, 18))
-  screen = prose(player.press("vtyn".repeat(8)))
+  screen = prose(player.press(decline_all))
   expect screen.contains("case {number} Not saved Credit {player.app.hearing.credit()} ")
 }
 
