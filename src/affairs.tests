@@ -1,7 +1,6 @@
 import ./document { Document }
 import ./habits { Habit }
-import ./patterns { letter_closings, letter_news, letter_openings }
-import ./patterns { note_demands, note_details, note_openings }
+import ./testing/texts { letter_groups, note_groups }
 
 // Everything that can go in one of this affair's blanks.
 pub fn fillers(affair: Affair) -> List<Text> {
@@ -14,11 +13,11 @@ fn composed(affair: Affair, patterns: [Str]) -> Text {
 }
 
 fn all_letter_text(affair: Affair) -> Text {
-  [letter_openings, letter_news, letter_closings].map(group => composed(affair, group)).join(" ")
+  letter_groups().map(group => composed(affair, group)).join(" ")
 }
 
 fn all_note_text(affair: Affair) -> Text {
-  [note_openings, note_details, note_demands].map(group => composed(affair, group)).join(" ")
+  note_groups().map(group => composed(affair, group)).join(" ")
 }
 
 test "blanks are filled from the affair" {

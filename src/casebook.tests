@@ -3,15 +3,9 @@ import ./testing/keys {
   decline_all, down, escape, judge_notes, left, page_down, page_up, right, up,
 }
 import ./testing/player { Player }
-import ./view { prose }
+import ./testing/screens { case_rows, casebook_lines, prose }
 
 with Shelf = FakeShelf {}
-
-// The page's lines, without its title, its key hints or blank lines.
-pub fn contents(screen: Str) -> List<Text> {
-  lines = screen.lines().map(line => prose(line)).filter(line => not line.is_empty())
-  copy lines[1..lines.size - 1]
-}
 
 // Three verdicts into case 12.
 fn first_sitting() -> Player {
@@ -29,7 +23,7 @@ fn second_sitting() -> Player {
 
 test "a new book has New case, no other rows and no habits" {
   var player = Player(1, (72, 18))
-  expect contents(player.press("3/zebra\rb")) == [
+  expect casebook_lines(player.press("3/zebra\rb")) == [
     "Verdicts",
     "0 well named, 0 rightly declined",
     "0 lucky guesses, 0 too cautious, 0 wrongly accused",
@@ -39,7 +33,7 @@ test "a new book has New case, no other rows and no habits" {
 
 test "habits that tie are in the summary's order, and only three are listed" {
   var player = first_sitting()
-  expect contents(player.press("b"))[4..] == [
+  expect casebook_lines(player.press("b"))[4..] == [
     "while vs whilst: missed 2 of 2",
     "among vs amongst: missed 2 of 2",
     "on vs upon: missed 2 of 2",
@@ -50,7 +44,7 @@ test "habits that tie are in the summary's order, and only three are listed" {
 
 test "the figures cover every case, and the last changed is listed first" {
   var player = second_sitting()
-  expect contents(player.press("b")) == [
+  expect casebook_lines(player.press("b")) == [
     "Verdicts",
     "0 well named, 3 rightly declined",
     "1 lucky guess, 6 too cautious, 1 wrongly accused",
@@ -62,11 +56,6 @@ test "the figures cover every case, and the last changed is listed first" {
     "Case 2 The Regatta Cup 8 of 8 Credit 38 Fooled by 0 of 4",
     "Case 12 The Paste Tiara 3 of 8 Credit 13 Fooled by 0 of 0",
   ]
-}
-
-// The rows of cases, as they're spaced on the screen.
-pub fn case_rows(screen: Str) -> List<Text> {
-  screen.lines().map(line => Text(line.trim())).filter(line => line.starts_with("Case "))
 }
 
 test "a row ends with how many imitations were put down to the writer who was imitated" {

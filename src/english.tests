@@ -5,10 +5,9 @@
 import random
 import ./affairs { affairs }
 import ./casefile { Case, CaseNumber }
-import ./document { Document, Token }
+import ./document { Document }
 import ./habits { Habit }
-import ./patterns { letter_closings, letter_news, letter_openings }
-import ./patterns { note_demands, note_details, note_openings }
+import ./testing/texts { documents, pattern_groups, usual_form }
 
 const pronouns: [Str] = ["i", "we", "you", "she", "it", "they", "nobody", "something"]
 const determiners: [Str] = ["a", "the", "this", "my", "his", "their", "most"]
@@ -50,10 +49,6 @@ fn suits_both_forms(habit: Habit, before: [Str], after: [Str]) -> Bool {
   }
 }
 
-pub fn usual_form(token: Token) -> Str {
-  if Habit.of_word(token.word) is some(habit) { habit.usual } else { token.word }
-}
-
 // Each use of a habit where one of its forms might not do, with the words on either side.
 fn doubtful_uses(document: Document) -> List<Text> {
   words = document.tokens.map(token => usual_form(token))
@@ -86,16 +81,8 @@ test "a sentence that only one form suits is doubted" {
 
 fn every_pattern_filled(seed: Int) -> Document {
   var rng = random.new(seed)
-  groups = [
-    letter_openings,
-    letter_news,
-    letter_closings,
-    note_openings,
-    note_details,
-    note_demands,
-  ]
   affair = affairs[seed % affairs.size]
-  Document.parse(groups.map(group => affair.paragraph(group, edit rng)).join(" "))
+  Document.parse(pattern_groups().map(group => affair.paragraph(group, edit rng)).join(" "))
 }
 
 test "every pattern suits both forms of each habit in it" {
@@ -105,10 +92,6 @@ test "every pattern suits both forms of each habit in it" {
 // A rival can have a meaning that the usual form lacks, as in "the till" or "since we met".
 test "the patterns are written in the usual forms" {
   for token in every_pattern_filled(each(0..20)).tokens { expect token.word == usual_form(token) }
-}
-
-pub fn documents(case: Case) -> List<Document> {
-  case.cast.samples.flat_map(letters => letters) + case.notes.map(note => note.text)
 }
 
 test "every letter and note of any case suits both forms of each habit in it" (number: CaseNumber) {

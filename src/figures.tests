@@ -1,13 +1,11 @@
 // Plays some cases, reopens every tally from what was saved, and adds them up from the screen
 // alone.
-import ./casebook { contents }
 import ./casefile { CaseNumber }
 import ./hearing { Verdict }
-import ./looking_back { labels }
 import ./shelf { FakeShelf, Shelf }
 import ./testing/keys { verdict_keys }
 import ./testing/player { Player }
-import ./view { prose }
+import ./testing/screens { casebook_lines, labels, prose }
 
 with Shelf = FakeShelf {}
 
@@ -118,12 +116,12 @@ test "every figure in the casebook matches the tallies that can be reopened" (si
   }
 
   var reader = Player(1, (72, 18), Shelf.book)
-  page = contents(reader.press("b")).filter(line => line != "Habits to look out for")
+  page = casebook_lines(reader.press("b")).filter(line => line != "Habits to look out for")
   expect page[1..] == verdict_lines(tallies) + habit_lines(tallies) + ["New case"] + rows
 }
 
 test "a habit that was never missed isn't listed, and nor is a striking one" {
   var player = Player(12)
-  page = contents(player.press(keys_for(Turn { looked_up: 0xffe, verdict: :too_thin }) + "b"))
+  page = casebook_lines(player.press(keys_for(Turn { looked_up: 0xffe, verdict: :too_thin }) + "b"))
   expect page.filter(line => line.contains(" vs ")) == ["while vs whilst: missed 1 of 1"]
 }

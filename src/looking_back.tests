@@ -2,15 +2,9 @@
 import ./shelf { FakeShelf, Shelf }
 import ./testing/keys { decline_all }
 import ./testing/player { Player }
-import ./view { prose }
+import ./testing/screens { labels }
 
 with Shelf = FakeShelf {}
-
-// The label of each row of counts above a tally's points, with its star if it has one.
-pub fn labels(screen: Str) -> List<Text> {
-  rows = screen.cut_text("  Points ").0.lines().filter(line => line.contains(" vs "))
-  rows.map(line => prose(line[..25]))
-}
 
 test "p shows the tally as it was at the verdict, and nothing there changes the book" {
   var player = Player(12)

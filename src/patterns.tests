@@ -2,18 +2,9 @@
 import ./affairs { Affair, fillers }
 import ./casefile { Case, CaseNumber }
 import ./document { Document }
-import ./english { documents, usual_form }
+import ./testing/texts { documents, pattern_groups, usual_form }
 
-fn all_patterns() -> List<Str> {
-  [
-    letter_openings,
-    letter_news,
-    letter_closings,
-    note_openings,
-    note_details,
-    note_demands,
-  ].flat_map(group => group)
-}
+fn all_patterns() -> List<Str> { pattern_groups().flat_map(group => group) }
 
 fn in_usual_forms(text: Str) -> Text {
   Document.parse(text).tokens.map(token => usual_form(token)).join(" ")

@@ -6,23 +6,13 @@ import server/scenarios {
 }
 import ./book { Book }
 import ./book_file { encode, try_decoded }
-import ./casebook { case_rows }
 import ./main
-import ./old_books { finished, old_file, unfinished }
 import ./shelf { FakeShelf, Shelf }
-import ./sittings { press, start }
 import ./testing/keys { decline_notes }
+import ./testing/machine { Exit, leave, press, start }
+import ./testing/old_files { finished, old_file, unfinished }
 import ./testing/player { Player }
-
-table Exit | key: Str | code: Int {
-  q        | "q"      | 0
-  ctrl_c   | "\x03"   | 130
-}
-
-fn leave(game: HostProcess, exit: Exit) {
-  game.type_text(exit.key)
-  expect game.wait_for_exit(1s) == exit.code
-}
+import ./testing/screens { case_rows }
 
 fn book_bytes() -> List<u8> { read_file_bytes("book") else panic("there's no book") }
 

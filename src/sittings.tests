@@ -1,43 +1,15 @@
 // These tests run the real main again and again, on a simulated machine that can crash.
 import file_details
 import extra/term_ui as ui
-import extra/tui
 import server/scenarios {
-  HostProcess, becomes_true, main_host, read_file, read_file_bytes, run_command, set_disk_fault,
-  start_command, write_file,
+  main_host, read_file, read_file_bytes, run_command, set_disk_fault, start_command, write_file,
 }
 import ./book_file { decoded }
-import ./casebook { case_rows, contents }
-import ./looking_back { labels }
 import ./main
-import ./old_books { finished, old_file, unfinished }
 import ./testing/keys { decline_all, down, escape, judge_notes }
-
-pub fn frame(game: HostProcess) -> tui.Frame {
-  var pane = tui.Pane.new(80, 24, 0)
-  _ = pane.push(game.terminal_output().bytes)
-  pane.frame(0)
-}
-
-fn screen(game: HostProcess) -> Text { frame(game).text() }
-
-// Types the keys, and returns the screen once it shows the text.
-pub fn press(game: HostProcess, keys: Str, expected: Str) -> Text {
-  game.type_text(keys)
-  expect becomes_true(1s, () => screen(game).contains(expected))
-  screen(game)
-}
-
-pub fn start(arguments: Str) -> HostProcess {
-  game = start_command(arguments, has_terminal: true)
-  _ = press(game, "", "q quit")
-  game
-}
-
-fn kill(game: HostProcess) {
-  game.signal(:kill)
-  expect game.wait_for_exit(1s) is not none
-}
+import ./testing/machine { frame, kill, press, screen, start }
+import ./testing/old_files { finished, old_file, unfinished }
+import ./testing/screens { case_rows, casebook_lines, labels }
 
 fn expect_refusal(path: Str, message: Str) {
   result = run_command("--book {path}", has_terminal: true)
@@ -225,7 +197,7 @@ test "an old book's cases get their figures unopened, and keep them after a kill
   scenarios.run(main.main, autostart: false, () => {
     write_file("book", old_file(finished))
     game = start("--book book --case 12")
-    expect contents(press(game, "b", "New case")) == [
+    expect casebook_lines(press(game, "b", "New case")) == [
       "Verdicts",
       "0 well named, 2 rightly declined",
       "0 lucky guesses, 6 too cautious, 8 wrongly accused",

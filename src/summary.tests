@@ -5,7 +5,7 @@ import ./hearing { Verdict }
 import ./shelf { FakeShelf, Shelf }
 import ./testing/keys { decline_all, verdict_keys }
 import ./testing/player { Player }
-import ./view { prose }
+import ./testing/screens { prose }
 
 with Shelf = FakeShelf {}
 

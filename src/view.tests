@@ -6,11 +6,9 @@ import ./hearing { whole_case }
 import ./shelf { FakeShelf, Shelf, Trouble }
 import ./testing/keys { decline_all, down, escape, left, page_down, page_up, right, up }
 import ./testing/player { Player }
+import ./testing/screens { cells, prose }
 
 with Shelf = FakeShelf {}
-
-// The words on a screen, without its borders and line breaks.
-pub fn prose(screen: Str) -> Text { screen.replace("│", " ").words().list().join(" ") }
 
 test "the first screen has the whole note, and states the margin" {
   var player = Player(each(1..=4))
@@ -126,13 +124,6 @@ test "down and up move by a line" {
   expect spots[player.app.cursor] == layout.Spot { row: 1, column: 0 }
   _ = player.press(up)
   expect player.app.cursor == 0
-}
-
-// The counts in the table row that begins with `label`.
-fn cells(screen: Str, label: Str) -> List<Text> {
-  line = screen.lines().first_where(row => row.starts_with("  {label} "))
-    else panic("no {label} in {screen}")
-  line[label.size + 2..].words().map(word => Text(word))
 }
 
 test "a line-up has one line for each use that it counts" {
