@@ -1,16 +1,12 @@
 // Times the built program, PROGRAM, on a book of 1,000 cases whose sheets are fuller than any real
 // one. It starts as a book from before guises were kept, and is timed again once it's been saved.
 import bytes { Bytes }
-import exec
 import io
-import net
-import settings
-import tasks
-import extra/tui
 import /src/book { Book }
 import /src/book_file
 import /src/habits { Habit }
 import /src/hearing { Outcome, Verdict }
+import ./game { Game }
 
 data OldRuling { verdict: Verdict, sheet: List<Habit>, outcome: Outcome, small_habits: List<Habit> }
 data OldEntry { title: Text, rulings: List<OldRuling>, last_change: Int }
@@ -50,49 +46,30 @@ fn check_time(step: Str, start: MonotonicTime, limit: Duration) {
 }
 
 // Types the keys, and waits for the screen to show `text`, which mustn't take longer than `limit`.
-fn press(terminal: net.Conn, edit screen: tui.Pane, keys: Str, text: Str, limit: Duration) {
+fn press_within(edit game: Game, keys: Str, text: Str, limit: Duration) {
   start = Clock.monotonic()
-  terminal.add(keys.bytes)
-  while not screen.frame(0).text().contains(text) {
-    output = tasks.limit_waits(10s, () => terminal.next()) catch _ { none }
-    _ = screen.push(output else panic("it didn't show {text}, but {screen.frame(0).text()}"))
-  }
-
+  game.press(keys, text)
   check_time("showing {text}", start, limit)
 }
 
 // Gives a verdict on this note of case 12, whose first note has a "while".
 fn play(note: Int, time_to_start: Duration) {
-  program = settings.program("PROGRAM") else panic("PROGRAM isn't set")
-  options = exec.Start {
-    input: :terminal,
-    output: :terminal,
-    rows: 18,
-    columns: 72,
-    input_permit: exec.any_input(),
-    settings: [exec.EnvVar { name: "HOME", value: "." }],
-  }
-
-  :started(child) = exec.start(program, options) else panic("it didn't start")
-  terminal = Exec.stream(child, :input) else panic("it has no terminal")
-  var screen = tui.Pane.new(72, 18, 0)
-  press(terminal, edit screen, "", "({note} of 8)", time_to_start)
+  var game = Game.start(72, 18)
+  press_within(edit game, "", "({note} of 8)", time_to_start)
 
   // These limits leave room for a slow machine that's running other tests too.
   missed = 7999 + note
-  press(terminal, edit screen, "b", "while vs whilst: missed {missed} of {missed}", 500ms)
-  press(terminal, edit screen, "\x1b[B".repeat(101), "Case 1901", 5s)
-  if not screen.frame(0).text().contains("Credit 24  Fooled by 0 of ") { panic("it has no figure") }
-  press(terminal, edit screen, "bvty", "wrote it", 1s)
-  press(terminal, edit screen, "b\x1b[B\x1b[B\r", "Case closed", 1s)
-  if screen.frame(0).text().contains("Not saved") { panic("it didn't save") }
+  press_within(edit game, "b", "while vs whilst: missed {missed} of {missed}", 500ms)
+  press_within(edit game, "\x1b[B".repeat(101), "Case 1901", 5s)
+  if not game.screen().contains("Credit 24  Fooled by 0 of ") { panic("it has no figure") }
+  press_within(edit game, "bvty", "wrote it", 1s)
+  press_within(edit game, "b\x1b[B\x1b[B\r", "Case closed", 1s)
+  if game.screen().contains("Not saved") { panic("it didn't save") }
 
   // The first sitting has to save the whole book as it quits, and the second only to read it.
   if note == 1 { io.remove(".local/share/whowrote/casebook") }
   start = Clock.monotonic()
-  terminal.add("q".bytes)
-  while tasks.limit_waits(10s, () => terminal.next()) is not none {}
-  if not exec.wait_for_end(child) is :exited(0) { panic("it didn't end cleanly") }
+  game.quit()
   check_time("quitting", start, 1s)
 }
 

@@ -1,54 +1,18 @@
-// Types into the built program, PROGRAM, on a terminal of its own, and checks what it draws.
-//
-// It plays a whole case to its summary. What it looks for is the same in every case.
-import exec
-import net
-import settings
-import tasks
-import extra/tui
-
-// Plays the program's output on `screen`, which is a terminal emulator, until that shows `text`.
-fn wait_for(terminal: net.Conn, edit screen: tui.Pane, text: Str) {
-  while not screen.frame(0).text().contains(text) {
-    output = tasks.limit_waits(10s, () => terminal.next()) catch _ { none }
-    _ = screen.push(output else panic("it didn't show {text}, but {screen.frame(0).text()}"))
-  }
-}
+// Plays a whole case to its summary in the built program. What it looks for is the same in every
+// case.
+import ./game { Game }
 
 fn main() {
-  program = settings.program("PROGRAM") else panic("PROGRAM isn't set")
-  options = exec.Start {
-    input: :terminal,
-    output: :terminal,
-    rows: 24,
-    columns: 80,
-    input_permit: exec.any_input(),
-    settings: [exec.EnvVar { name: "HOME", value: "." }],  // to leave the real casebook alone
-  }
-
-  :started(child) = exec.start(program, options) else panic("it didn't start")
-  terminal = Exec.stream(child, :input) else panic("it has no terminal")
-  var screen = tui.Pane.new(80, 24, 0)
-  wait_for(terminal, edit screen, "Who wrote this note?")
-  terminal.add("1".bytes)
-  wait_for(terminal, edit screen, "Letter 1 of 3")
-  terminal.add("/whilst\r".bytes)
-  wait_for(terminal, edit screen, "A small habit")
+  var game = Game.start(80, 24)
+  game.press("", "Who wrote this note? (1 of 8)")
+  game.press("1", "Letter 1 of 3")
+  game.press("/whilst\r", "A small habit")
   for note in 1..=8 {
-    wait_for(terminal, edit screen, "({note} of 8)")
-    terminal.add("vty".bytes)
-    wait_for(terminal, edit screen, "wrote it")
-    terminal.add("n".bytes)
+    game.press("vty", "wrote it")
+    game.press("n", if note < 8 { "({note + 1} of 8)" } else { "Case closed" })
   }
 
-  wait_for(terminal, edit screen, "Case closed")
-  terminal.add("n".bytes)
-  wait_for(terminal, edit screen, "Start a new case?")
-  terminal.add("n".bytes)
-  wait_for(terminal, edit screen, "n new case")
-  terminal.add("q".bytes)
-
-  // Read to the end, since it can't end while the terminal's buffer is full.
-  while tasks.limit_waits(10s, () => terminal.next()) is not none {}
-  if not exec.wait_for_end(child) is :exited(0) { panic("it didn't end cleanly") }
+  game.press("n", "Start a new case?")
+  game.press("n", "n new case")
+  game.quit()
 }
