@@ -7,7 +7,12 @@ import ./affairs { affairs }
 import ./casefile { Case, CaseNumber }
 import ./document { Document }
 import ./habits { Habit }
+import ./shelf { FakeShelf, Shelf }
+import ./testing/player { Player }
+import ./testing/screens { prose }
 import ./testing/texts { documents, pattern_groups, usual_form }
+
+with Shelf = FakeShelf {}
 
 const pronouns: [Str] = ["i", "we", "you", "she", "it", "they", "nobody", "something"]
 const determiners: [Str] = ["a", "the", "this", "my", "his", "their", "most"]
@@ -106,4 +111,31 @@ test "nobody writes \"since of\" or \"only since\" in cases 1 to 200" {
       expect not document.text().contains("only since")
     }
   }
+}
+
+// The text of one letter, on a screen that shows all three.
+fn letter_on(screen: Str, number: Int) -> Text {
+  (_, some(rest)) = prose(screen).cut_text("Letter {number} of 3") else panic("no letter {number}")
+  rest.cut_text("Letter ").0
+}
+
+test "in case 2, Corvin's \"since\" gives a reason not to touch the cup" {
+  var player = Player(2, (80, 60))
+  letter = letter_on(player.press("2"), 3)
+  expect not letter.contains("since of")
+  expect letter.contains("Nobody may touch the silver cup till the regatta, since ")
+}
+
+test "in case 1, Larkspur's \"maybe since\" gives a reason to show the trowel by night" {
+  var player = Player(1, (80, 60))
+  letter = letter_on(player.press("4"), 2)
+  expect not letter.contains("since of")
+  expect letter.contains("They will show the golden trowel by night — maybe since ")
+}
+
+test "in case 5, no line of the line-up has \"since of\"" {
+  var player = Player(5, (80, 100))
+  screen = player.press("/since\r")
+  expect screen.contains("Ashdown 2") and screen.contains("Marlow 3")
+  expect not screen.contains("since of")
 }

@@ -7,6 +7,7 @@ import ./shelf { FakeShelf, Shelf }
 import ./testing/keys { decline_all, decline_notes, down, escape }
 import ./testing/look_alikes { Choices, LookAlikes, Position, Screens }
 import ./testing/player { Player }
+import ./testing/screens { prose }
 
 with Shelf = FakeShelf {}
 
@@ -68,6 +69,15 @@ test "no keys bring out a secret before the verdict, in any case" (
   Shelf.is_broken = saving_fails
   var twins = twins_at(Case(number), position, author, model)
   twins.press_drawn_keys(choices, screens => { expect are_same(screens) })
+}
+
+// Comparing twins can't catch what both would show, such as ticks and points.
+test "no page has the tally's words or ticks before the verdict" {
+  var player = Player(each(1..=3), (80, 60))
+  clues = player.app.hearing.evidence().clues
+  for clue in clues { _ = player.press("/{clue.habit.usual}\r") }
+  screen = prose(player.press(each("", "w", "?", "1", "v")))
+  expect ["wrote it", "imitating", "✓", "Points"].all(secret => not screen.contains(secret))
 }
 
 // A case that's in the book is opened at the start or from its row. The other two begin a new one.

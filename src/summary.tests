@@ -150,3 +150,20 @@ test "no other page tells of a slip, even after the summary" {
     expect not player.press(keys).contains("Slipped")
   }
 }
+
+test "a case ends with a summary, and then another begins" {
+  var player = Player(5)
+  screen = player.press(decline_all)
+  thin = Case(5).notes.count(note => note.evidence.finding() is none)
+  expect screen.contains("Case closed: {10 * thin + 3 * (8 - thin)} of 80.")
+  expect screen.count("Rightly declined") == thin and screen.count("Too cautious") == 8 - thin
+  expect player.press("ny").contains("(1 of 8)") and player.app.hearing.credit() == 0
+}
+
+test "declining every note of case 12 is right for notes 1, 2 and 4" {
+  var player = Player(12)
+  screen = prose(player.press(decline_all))
+  expect screen.contains("Case closed: 45 of 80.")
+  expect [1, 2, 4].all(note => screen.contains("Note {note} Rightly declined"))
+  expect screen.count("Rightly declined") == 3
+}

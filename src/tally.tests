@@ -2,6 +2,11 @@ import ./cast { Writer }
 import ./document { Document }
 import ./evidence { weigh }
 import ./habits
+import ./shelf { FakeShelf, Shelf }
+import ./testing/player { Player }
+import ./testing/screens { cells, prose }
+
+with Shelf = FakeShelf {}
 
 fn writer(surname: Str) -> Writer {
   Writer { first_name: "Jo", surname, role: "", style: habits.Style { quirks: [] } }
@@ -47,4 +52,31 @@ test "a thin note's tally says how it fell short" {
   expect tally_of("whilst until on", :too_thin)[0].ends_with(
     `Bell leads Cobb by only 1 (the margin is 2), winning "whilst", "until" but losing "on".`
   )
+}
+
+test "in case 93, an imitator's slips make note 3 thin, and declining it earns 10" {
+  var player = Player(93, (80, 60))
+  screen = player.press("vtynvtynvty")
+  expect prose(screen)
+    .contains("Rightly declined, +10. Kitty Okafor wrote it, imitating Cora Corvin.")
+  expect cells(screen, "Points") == ["4", "2", "2", "3"]
+}
+
+test "the tally names everyone who is level, in the order of their keys" {
+  (number, note, names) = each(
+    (14, 7, "Ashdown, Marlow and Okafor"),
+    (28, 1, "Ellery, Hobday, Marlow and Vane"),
+    (2, 4, "Corvin and Ibbot"),
+  )
+  var player = Player(number, (72, 40))
+  screen = prose(player.press("nvty".repeat(note)))
+  expect screen.contains(". {names} are level, and the margin is 2.")
+}
+
+test "the tally stars the clues that weren't lined up before the verdict" {
+  var player = Player(1, (80, 60))
+  clues = player.app.hearing.evidence().clues.filter(clue => clue.matters())
+  screen = player.press("/{clues[0].habit.usual}\rvty/{clues[1].habit.usual}\rw")
+  expect screen.lines().count(line => line.contains(" vs ") and line.contains(" * "))
+    == clues.size - 1
 }
