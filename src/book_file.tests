@@ -50,7 +50,7 @@ test "a book that's cut short or has a byte changed is damaged, if its first lin
   }
 }
 
-test "so is one whose checksum is right, but for something other than a Book" (body: List<u8>) {
+test "a book is damaged if its checksum is right, but its body isn't a Book" (body: List<u8>) {
   if bytes.try_decode<Book>(body) is not none { return }
   Fs.files["book"] = concat([first_line, crc.crc32(0, body).be_bytes(), body])
   expect load("book") fails Damaged {}

@@ -59,7 +59,7 @@ test "the title bar has room for the warning beside the longest number" {
   expect screen.contains("case {number} Not saved Credit {player.app.hearing.credit()} ")
 }
 
-test "only the next change tries again, and it saves what's outstanding from another case too" {
+test "a failed save is tried again only at the next change, which saves other cases' work too" {
   Shelf.is_broken = true
   var player = Player(12)
   _ = player.press("vty")

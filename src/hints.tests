@@ -98,7 +98,7 @@ test "no page or prompt tells whether a note is thin, or who leads, until its ve
   expect hints(triplets.press("y")) != []
 }
 
-test "no keys bring out such a hint, in any case or on any screen" (
+test "no keys tell whether a note is thin, or who leads, in any case or on any screen" (
   number: CaseNumber,
   position: Position,
   choices: Choices,

@@ -74,7 +74,7 @@ test "each count starts under its heading, whatever was typed" (char: Char, repe
 }
 
 // Drawn characters are seldom of these kinds.
-test "so it does for wide, combining, invisible and control characters, and for flags" {
+test "counts stay under their headings for wide, combining, invisible, control and flag characters" {
   char = each("漢", "😀", "é", "\u{301}", "\u{200d}", "\u{fe0f}", "\u{202e}", "\u{ad}", "\x01", "🇦")
   expect_counts_under_headings(char.repeat(each(1, 2, 11, 12, 23)))
 }

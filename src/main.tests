@@ -36,7 +36,7 @@ test "the terminal is put back after SIGTERM" {
   expect Terminal.mode is :normal and Signals.exit_signal == :term
 }
 
-test "it says so if there's no terminal" {
+test "the game says so if there's no terminal" {
   Terminal.attached = false
   expect main() == 1 and Log.lines.any(line => line.contains("can't use the terminal"))
 }
@@ -75,7 +75,7 @@ test "Esc closes every prompt, even if the next key arrives with it" {
   expect main() == 130 and Stdout.out.contains("Letter 1 of 3")
 }
 
-test "Esc backs out of a new case, and Ctrl-C still ends the program while it asks" {
+test "Esc backs out of a new case, and Ctrl-C still ends the program at that question" {
   run_as_written()
   Env.arguments = ["--case", "2"]
   Stdin.after(1s, decline_all + "n")

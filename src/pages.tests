@@ -18,7 +18,7 @@ test "the rules say that writers slip, and that credit goes by the visible count
   expect screen.contains("Credit goes by the counts that you can see: 10 for that verdict,")
 }
 
-test "a number shows every word of that writer's letters" {
+test "a writer's key shows every word of their letters" {
   seat = each(0..4)
   var player = Player(1, (each(72, 80, 150), 60))
   screen = prose(player.press("{seat + 1}"))

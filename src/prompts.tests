@@ -35,7 +35,7 @@ test "in case 12, a verdict is asked about first, and only y gives it" {
   expect player.press("v3y").contains("  A lucky guess, +3. ")
 }
 
-test "the question names the verdict that y gives, and shows its keys" {
+test "a verdict's question names the verdict that y gives, and shows its keys" {
   (key, question, verdict) = each<(Str, Str, Verdict)>(
     ("1", "Name Ashdown?", :name(0)),
     ("2", "Name Ellery?", :name(1)),
@@ -49,7 +49,7 @@ test "the question names the verdict that y gives, and shows its keys" {
   expect Shelf.book.verdicts(12) == [verdict]
 }
 
-test "at that question, n or Esc goes back, the page scrolls, and other keys do nothing" {
+test "at a verdict's question, n or Esc goes back, the page scrolls, and other keys do nothing" {
   var player = Player(12, (72, 18))
   page = player.press("1")
   question = player.press(each("v2", "vt"))
@@ -87,7 +87,7 @@ test "n on the summary asks first, and n or Esc goes back to it" {
   expect player.press(each("n", escape)) == summary
 }
 
-test "the game's other keys do nothing while it asks about a new case" {
+test "while the game asks about a new case, its other keys do nothing" {
   // The summary is scrolled partway, so that it could move in either direction.
   var player = Player(2, (72, 18))
   question = player.press(decline_all + "jn")

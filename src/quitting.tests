@@ -254,8 +254,9 @@ test "whatever became of the file, quitting loses no work unasked, and overwrite
   scenarios.run(main.main, autostart: false, () => check_quitting_after(steps, exit))
 }
 
-// Drawn steps may miss some of these.
-test "so it is for each kind of file, with no work, or after a row or a verdict" with scenarios {
+// Drawn steps may miss a kind of file, with no work, or after a row or a verdict.
+test "quitting over each kind of file loses no work unasked, and overwrites nobody's"
+    with scenarios {
   set_time_limit(120s)
   scenarios.run(main.main, autostart: false, () => {
     work = each<List<Step>>([], [:verdict, :rows], [:rows, :verdict])

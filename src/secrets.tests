@@ -124,7 +124,7 @@ test "a new case gives no hint of its first note's author or model, however it's
   expect_no_hint_on_opening(other_case, "", each(:at_start, :from_new_case_row, :from_summary))
 }
 
-test "nor does case 12, on whichever note it's reopened" {
+test "case 12 gives no hint of an author or model, on whichever note it's reopened" {
   set_time_limit(120s)
   position = each(0..note_count)
   other_case = with_other_secrets(Case(12), position, 0, none)
@@ -133,7 +133,7 @@ test "nor does case 12, on whichever note it's reopened" {
   expect_no_hint_on_opening(other_case, keys, each(:at_start, :from_row))
 }
 
-test "nor does any other case that's reopened" (
+test "no reopened case gives a hint of its next note's author or model" (
   number: CaseNumber,
   position: Position,
   author: Seat,

@@ -143,7 +143,7 @@ test "in case 2, nobody's letters lean against a habit" {
   ]
 }
 
-test "no other page tells of a slip, even after the summary" {
+test "only the summary tells of a slip, even once the case is over" {
   var player = Player(1, (80, 60))
   _ = player.press(each("", "vty", decline_all))
   for keys in ["?", "1", "2", "3", "4", "/though\r", "w"] {
