@@ -3,7 +3,7 @@ import ./casefile { Case }
 import ./hearing { whole_case }
 import ./layout
 import ./shelf { FakeShelf, Shelf }
-import ./testing/keys { down, left, right, up }
+import ./testing/keys { decline_all, down, left, right, up }
 import ./testing/player { Player }
 
 with Shelf = FakeShelf {}
@@ -48,4 +48,27 @@ test "no keys change the case, or put the cursor off the note" (choices: List<u8
   }
 
   expect whole_case(player.app.hearing) == Case(5)
+}
+
+test "on the summary, Right, Enter and v change nothing" {
+  var player = Player(2)
+  _ = player.press(decline_all)
+  (summary, before) = (player.styled_rows(), player.app)
+  for key in [right, "\r", "v"] {
+    _ = player.press(key)
+    expect player.styled_rows() == summary and player.app == before
+  }
+}
+
+test "another page leaves the summary for note 8, and n brings the same summary back" {
+  (keys, text) = each(
+    ("w", "Too cautious, +3"),
+    ("1", "Letter 1 of 3"),
+    ("?", "The margin is 2 points."),
+    ("/the\r", "Nobody's habit"),
+  )
+  var player = Player(2)
+  summary = player.press(decline_all)
+  (_, some(below)) = player.press(keys).cut_text("(8 of 8)") else panic("note 8 isn't shown")
+  expect below.contains(text) and player.press("n") == summary
 }

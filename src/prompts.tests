@@ -13,6 +13,14 @@ test "a phrase isn't looked up, and Esc closes the prompt" {
   expect not player.press(escape).contains("Line up one word") and player.app.page is :briefing
 }
 
+test "looking up nothing closes the prompt, and leaves the page scrolled as it was" {
+  var player = Player(12)
+  top = player.press("1")
+  scrolled = player.press("j")
+  expect scrolled != top and player.press("/").contains("Line up one word")
+  expect player.press(each("\r", "  \r")) == scrolled and Shelf.save never called
+}
+
 test "a verdict can be backed out of, but not given twice or skipped" {
   var player = Player(1)
   expect player.press("nv").contains("t too thin")

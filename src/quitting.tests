@@ -1,6 +1,7 @@
 // What q and Ctrl-C do with work that the book's file lacks. These tests run the real main.
 import file_details
 import io
+import unix { SignalKind }
 import server/scenarios {
   HostProcess, main_host, read_file, read_file_bytes, remove_file, set_disk_fault, write_file,
 }
@@ -83,6 +84,17 @@ test "quitting leaves an old book as it is, and saves its work if it was removed
   })
 }
 
+test "a signal ends the game without saving a book that was removed" with scenarios {
+  scenarios.run(main.main, autostart: false, () => {
+    game = start("--book book --case 12")
+    _ = press(game, "vty", "Credit 10")
+    remove_file("book")
+    (signal, code) = each<(SignalKind, Int)>((:term, 143), (:hup, 129))
+    game.signal(signal)
+    expect game.wait_for_exit(1s) == code and read_file_bytes("book") is none
+  })
+}
+
 test "q doesn't trust a file that a failed save left in place, until it's synced" with scenarios {
   scenarios.run(main.main, autostart: false, () => {
     game = start("--book book --case 12")
@@ -103,6 +115,29 @@ fn reason_at_quit(game: HostProcess) -> Text {
   page = press(game, "q", "Quit without saving?")
   expect page.contains("Not saved")
   page.cut_text("\n  Quit without saving?").0.lines().last()?.trim() else panic("no line")
+}
+
+test "a book with the same rows in another order lets q quit, but is never overwritten"
+    with scenarios {
+  scenarios.run(main.main, autostart: false, () => {
+    other = start("--book other --case 12")
+    _ = press(other, "/while\r/till\rvty", "Credit 10")
+    leave(other, :q)
+    contents = read_file_bytes("other") else panic("it wasn't saved")
+
+    game = start("--book book --case 12")
+    _ = press(game, "/till\r/while\rvty", "Credit 10")
+    write_file("book", contents)
+    has_more_work = each(false, true)
+    if has_more_work {
+      expect press(game, "nvty", "Credit 20").contains("Not saved")
+      expect reason_at_quit(game) == "The book's file has other work, which saving would lose."
+    } else {
+      leave(game, :q)
+    }
+
+    expect book_bytes() == contents
+  })
 }
 
 test "q says if the lock is the trouble, on the smallest screen and with a long path"

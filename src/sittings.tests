@@ -125,6 +125,15 @@ test "what isn't a casebook is named and left alone, and an empty book plays" wi
   })
 }
 
+test "with no HOME and no --book, the game asks where the casebook is" with scenarios {
+  scenarios.run(main.main, autostart: false, () => {
+    result = run_command("")
+    expect result.exit_code == 1 and result.stdout == ""
+    expect result.stderr
+      == "whowrote: HOME: it isn't set, so say where the casebook is with --book\n"
+  })
+}
+
 test "a damaged book is called so, and left alone" with scenarios {
   scenarios.run(main.main, autostart: false, () => {
     game = start("--book book --case 12")

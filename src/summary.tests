@@ -3,7 +3,7 @@ import ./casefile { Case, CaseNumber, Note }
 import ./cast { Writer }
 import ./hearing { Verdict }
 import ./shelf { FakeShelf, Shelf }
-import ./testing/keys { decline_all, verdict_keys }
+import ./testing/keys { decline_all, judge_notes, verdict_keys }
 import ./testing/player { Player }
 import ./testing/screens { prose }
 
@@ -166,4 +166,19 @@ test "declining every note of case 12 is right for notes 1, 2 and 4" {
   expect screen.contains("Case closed: 45 of 80.")
   expect [1, 2, 4].all(note => screen.contains("Note {note} Rightly declined"))
   expect screen.count("Rightly declined") == 3
+}
+
+test "the summary's remark goes by the credit, from a framed report down to the usher" {
+  (verdicts, headline) = each(
+    ("322tt112", "80 of 80. The judge has had your report framed."),
+    ("t22tt11t", "66 of 80. The court thanks you, and means it."),
+    ("122tt11t", "63 of 80. The court thanks you, and will seek a second opinion."),
+    ("322t4444", "40 of 80. The court thanks you, and will seek a second opinion."),
+    ("t44tttt2", "39 of 80. The usher would like a word about your fee."),
+  )
+  var player = Player(2)
+  expect player.press(judge_notes(verdicts))
+    .lines()[2]
+    .trim()
+    .starts_with("Case closed: {headline}")
 }
