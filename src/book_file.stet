@@ -9,39 +9,41 @@ import ./book { Book }
 import ./shelf { Shelf, Trouble }
 
 const first_line = "Who Wrote This Note casebook\n"
+const header_size = first_line.size + 4
 
-pub type NotACasebook {}
-pub type Damaged {}  // The first line is right, but the rest makes no sense to this game.
-pub type InUse {}
+// Without the checksum, a damaged book could show other verdicts or figures than were saved.
+fn header(body: [u8]) -> List<u8> { concat([first_line, crc.crc32(0, body).be_bytes()]) }
 
 pub fn encode(book: Book) -> List<u8> {
   body = bytes.encode(book)
-  concat([first_line, crc.crc32(0, body).be_bytes(), body])
+  concat([header(body), body])
 }
 
-// Without the checksum, a damaged book could show other verdicts or figures than were saved.
-fn decode(contents: [u8]) -> Book? {
-  rest = try contents.strip_prefix(first_line)
-  checksum = try rest.be32(0)
-  body = rest[4..]
-  if checksum == crc.crc32(0, body) { bytes.try_decode<Book>(body) } else { none }
+// Takes a file that `refuse_other_file` has let through, so whatever is wrong with it is damage.
+fn decode(contents: [u8]) -> Book {
+  body = contents.slice(header_size, contents.size) else fail Trouble.damaged
+  if not contents.starts_with(header(body)) { fail Trouble.damaged }
+  bytes.try_decode<Book>(body) else fail Trouble.damaged
 }
 
-// Checks just the first line, since some other file may be too large to read whole. Returns none if
-// the file is missing or empty.
-fn open_casebook(path: Path) -> io.File? {
+// Returns none if the file is missing or empty, which counts as a new book.
+fn existing_file(path: Path) -> io.File? {
   file = file_details.open_regular_file(path) catch io.Error { reason: :missing, .. } {
     return none
   }
 
-  if file.size() == 0 { return none }
-  if file.read_exact(0, first_line.size) != copy first_line.bytes { fail NotACasebook {} }
-  file
+  if file.size() == 0 { none } else { file }
 }
 
-fn load(path: Path) -> Book {
-  file = open_casebook(path) else return Book()
-  decode(file.read_all()) else fail Damaged {}
+// Call this before reading a file whole, since one that isn't a casebook may be huge.
+fn refuse_other_file(file: io.File) {
+  if file.read_exact(0, first_line.size) != copy first_line.bytes { fail Trouble.not_a_casebook }
+}
+
+fn read_book(path: Path) -> Book {
+  file = existing_file(path) else return Book()
+  refuse_other_file(file)
+  decode(file.read_all())
 }
 
 // What's locked is a file beside the book, since a lock on the book itself would end with the next
@@ -57,19 +59,19 @@ default OwnLock = Lock {}
 
 pub type BookFile { path: Path, folder: Path }
 
-// `folder` is the one that `path` is in.
+// Reads the book, and locks it for the rest of the game. `folder` is the one that `path` is in.
 pub fn open(path: Path, folder: Path) -> (BookFile, Book) {
   // This look is only to leave no lock beside some other file. Until the lock is held, another game
   // could still add to the book.
-  _ = load(path)
+  _ = read_book(path)
 
   file = BookFile { path, folder }
   file.hold() catch e {
     // Any other failure is of a disk that can't be written. Play goes on, and a save tries again.
-    if e is Trouble(:in_use) { fail InUse {} }
+    if e is Trouble(:in_use) { fail Trouble.in_use }
   }
 
-  (file, load(path))
+  (file, read_book(path))
 }
 
 fn BookFile.hold(self) {
@@ -99,12 +101,13 @@ fn take_lock(lock: Path) {
 
 fn BookFile.write(self, book: Book) {
   @hold()
-  _ = open_casebook(@path)
+
+  // An update reads the whole file, so look at its first line beforehand.
+  if existing_file(@path) is some(file) { refuse_other_file(file) }
   io.update(@path, wait: 0s, found => {
     // The lock doesn't stop someone from copying another book here, or removing the lock.
     if found is some(contents) and not contents.is_empty() {
-      earlier = decode(contents) else fail Trouble.damaged
-      if not book.has_all_of(earlier) { fail Trouble.other_work }
+      if not book.has_all_of(decode(contents)) { fail Trouble.other_work }
     }
 
     encode(book)
@@ -116,7 +119,6 @@ pub BookFile is Shelf {
     @write(book) catch e {
       return :failed(match e {
         Trouble(trouble) => trouble
-        NotACasebook(_) => :not_a_casebook
         io.Error(error) => :disk(error.reason)
       })
     }
@@ -125,7 +127,7 @@ pub BookFile is Shelf {
   }
 
   fn load(self) -> Shelf.load {
-    :found(load(@path) catch _ { return :failed })
+    :found(read_book(@path) catch _ { return :failed })
   }
 
   fn sync(self) -> Shelf.sync {

@@ -2,9 +2,11 @@ import system { FakeDisk }
 
 with Fs, Disk, FileInfo, FileControl = FakeDisk.new()
 
-pub fn try_decoded(contents: [u8]) -> Book? { decode(contents) }
+pub fn try_decoded(contents: [u8]) -> Book? {
+  decode(contents) catch _ { none }
+}
 
-pub fn decoded(contents: [u8]) -> Book { decode(contents) else panic("it isn't a casebook") }
+pub fn decoded(contents: [u8]) -> Book { try_decoded(contents) else panic("it isn't a casebook") }
 
 fn sample() -> Book {
   var book = Book()
@@ -16,24 +18,26 @@ fn sample() -> Book {
 
 test "a book reads back as it was written" {
   Fs.files["book"] = encode(sample())
-  expect load("book") == sample()
+  expect read_book("book") == sample()
 }
 
 test "a missing or empty book is a new one" {
   Fs.files["empty"] = []
-  expect load("empty") == Book() and load("missing") == Book() and load("no/folder") == Book()
+  expect read_book("empty") == Book()
+    and read_book("missing") == Book()
+    and read_book("no/folder") == Book()
 }
 
 test "another file isn't a casebook" {
   Fs.files["book"] = copy each("hello", "\n", "hello ".repeat(99)).bytes
-  expect load("book") fails NotACasebook {}
+  expect read_book("book") fails Trouble.not_a_casebook
 }
 
 fn expect_refusal(path: Path, has_first_line: Bool) {
   if has_first_line {
-    expect load(path) fails Damaged {}
+    expect read_book(path) fails Trouble.damaged
   } else {
-    expect load(path) fails NotACasebook {}
+    expect read_book(path) fails Trouble.not_a_casebook
   }
 }
 
@@ -53,12 +57,12 @@ test "a book that's cut short or has a byte changed is damaged, if its first lin
 test "a book is damaged if its checksum is right, but its body isn't a Book" (body: List<u8>) {
   if bytes.try_decode<Book>(body) is not none { return }
   Fs.files["book"] = concat([first_line, crc.crc32(0, body).be_bytes(), body])
-  expect load("book") fails Damaged {}
+  expect read_book("book") fails Trouble.damaged
 }
 
 test "a book that can't be read isn't taken for a new one" {
   Fs.files["folder/book"] = encode(sample())
   Fs.denied = ["folder/book"]
-  expect load("folder/book") fails io.Error { reason: :denied, .. }
-  expect load("folder") fails io.Error { .. }
+  expect read_book("folder/book") fails io.Error { reason: :denied, .. }
+  expect read_book("folder") fails io.Error { .. }
 }

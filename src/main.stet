@@ -9,7 +9,7 @@ import extra/term_ui as ui
 import ./app { App, bring_up_to_date }
 import ./book_file
 import ./casefile { CaseNumber }
-import ./shelf { Shelf }
+import ./shelf { Shelf, Trouble }
 import ./view
 
 // Work out who wrote each disputed note, as a court's language consultant.
@@ -65,10 +65,11 @@ fn main() -> u8 {
   (path, folder) = book_place(options.book) catch e { return io.report(1, "whowrote: {e}") }
   var (file, book) = book_file.open(path, folder) catch e {
     io.print_error(match e {
-      book_file.NotACasebook(_) => "whowrote: {path.display()} isn't a casebook"
-      book_file.Damaged(_) =>
+      Trouble(:not_a_casebook) => "whowrote: {path.display()} isn't a casebook"
+      Trouble(:damaged) =>
         "whowrote: {path.display()} is a damaged casebook, or one from a newer game"
-      book_file.InUse(_) => "whowrote: {path.display()} is in use by another game"
+      Trouble(:in_use) => "whowrote: {path.display()} is in use by another game"
+      Trouble(:other_work | :lock(_) | :disk(_)) => panic("only a save has this trouble")
       io.Error(reason) => "whowrote: can't read the casebook {reason.unquoted()}"
     })
 

@@ -1,8 +1,14 @@
 import system { FsError }
 import ./book { Book }
 
-// Why a save failed.
-pub type Trouble = not_a_casebook | damaged | other_work | in_use | lock(FsError) | disk(FsError)
+// Why the book can't be opened or saved.
+pub type Trouble =
+  | not_a_casebook
+  | damaged  // The first line is right, but the rest makes no sense to this game.
+  | other_work
+  | in_use
+  | lock(FsError)
+  | disk(FsError)
 
 // This leaves the path out, which could be too long to show, or have ".lock" in it.
 pub fn Trouble.reason(self) -> Text {
