@@ -172,7 +172,7 @@ fn App.save(edit self) {
 // A save can fail after its file is in place, and then a power cut could still undo it.
 fn App.is_on_shelf(self) -> Bool {
   Shelf.load() is :found(kept)
-    and kept.has_work_of(@book)
+    and @book.may_quit_with(kept)
     and (@is_saved() or Shelf.sync() is :saved)
 }
 

@@ -15,10 +15,8 @@ pub data Ruling {
   guise: Guise? = none,
 }
 
-// It's the same ruling, though it may have gained its guise.
-fn Ruling.has_all_of(self, earlier: Ruling) -> Bool {
-  self == earlier or Ruling { ..self, guise: none } == earlier
-}
+// It's what `Book.add_guises` makes of a ruling from an older book.
+fn Ruling.is_upgrade_of(self, older: Ruling) -> Bool { Ruling { ..self, guise: none } == older }
 
 // One case. `open_sheet` belongs to its first note without a verdict, and `last_change` is what the
 // book's `change_count` came to when this case last changed.
@@ -80,27 +78,28 @@ pub fn Book.sheet(self, number: CaseNumber, at: Size) -> List<Habit> {
   if entry.rulings.get(at) is some(ruling) { ruling.sheet } else { entry.open_sheet }
 }
 
-// Whether every ruling in `earlier` is still here, unchanged, and every row too.
-pub fn Book.has_all_of(self, earlier: Book) -> Bool {
-  earlier.entries.all((number, entry) => {
-    rulings = @rulings(number)
-    for at, ruling in entry.rulings {
-      if not (rulings.get(at) is some(now) and now.has_all_of(ruling)) { return false }
-    }
+// Whether this book may be saved over `on_disk`. That destroys the file's rulings, so each has to
+// be here exactly as it is, down to the order of its rows. It may only have gained its guise.
+pub fn Book.may_overwrite(self, on_disk: Book) -> Bool {
+  @covers(on_disk, (own, saved) => own == saved or own.is_upgrade_of(saved))
+}
 
-    entry.open_sheet.all(habit => @sheet(number, entry.rulings.size).has(habit))
+// Whether the game may quit without saving this book, because `on_disk` has the player's work. That
+// asks less of a ruling: the same verdict, and at least the same rows, in any order. So a file can
+// let the game quit, and yet be one that a save mustn't replace.
+pub fn Book.may_quit_with(self, on_disk: Book) -> Bool {
+  on_disk.covers(self, (saved, own) => {
+    saved.verdict == own.verdict and own.sheet.all(habit => saved.sheet.has(habit))
   })
 }
 
-// Whether this has each of `other`'s verdicts and rows. Unlike `has_all_of`, it asks nothing of the
-// rest of a ruling, such as the guise that an older book lacks.
-pub fn Book.has_work_of(self, other: Book) -> Bool {
+// Whether this has the rows of each open sheet in `other`, and for each of its rulings one on the
+// same note that `stands_for` it.
+fn Book.covers(self, other: Book, stands_for: fn(Ruling, Ruling) -> Bool) -> Bool {
   other.entries.all((number, entry) => {
     rulings = @rulings(number)
     for at, ruling in entry.rulings {
-      own = rulings.get(at) else return false
-      if own.verdict != ruling.verdict { return false }
-      if not ruling.sheet.all(habit => own.sheet.has(habit)) { return false }
+      if not (rulings.get(at) is some(own) and stands_for(own, ruling)) { return false }
     }
 
     entry.open_sheet.all(habit => @sheet(number, entry.rulings.size).has(habit))

@@ -46,8 +46,8 @@ test "a row or a verdict brings its case to the front" {
   expect book.numbers() == [3, 5, 9]
 }
 
-test "a book has another's work if it has the same verdicts, and at least the same rows" {
-  (keys, has_work) = each(
+test "the game may quit with a book that has the same verdicts, and at least the same rows" {
+  (keys, may_quit) = each(
     ("/till\r/while\rvtyn/perhaps\r", true),
     ("/while\r/among\r/till\rvtyn/perhaps\rv1y", true),
     ("/till\r/while\rv1yn/perhaps\r", false),
@@ -59,7 +59,24 @@ test "a book has another's work if it has the same verdicts, and at least the sa
   var mine = Player(12), theirs = Player(12)
   _ = mine.press("/till\r/while\rvtyn/perhaps\r")
   _ = theirs.press(keys)
-  expect theirs.app.book.has_work_of(mine.app.book) == has_work
+  expect mine.app.book.may_quit_with(theirs.app.book) == may_quit
+}
+
+test "a book may overwrite another only if it has the same rulings, and the open sheets' rows" {
+  (keys, may_overwrite) = each(
+    ("", true),
+    ("/while\r/till\r", true),
+    ("/till\r/while\rvtyn/perhaps\r", true),
+    ("/while\r/till\rvty", false),
+    ("/till\rvty", false),
+    ("/till\r/while\rv1y", false),
+    ("/till\r/while\rvtyn/while\r", false),
+    ("/till\r/while\rvtynvty", false),
+  )
+  var mine = Player(12), theirs = Player(12)
+  _ = mine.press("/till\r/while\rvtyn/perhaps\r")
+  _ = theirs.press(keys)
+  expect mine.app.book.may_overwrite(theirs.app.book) == may_overwrite
 }
 
 test "an unfinished case reopens on the sheet of its first note without a verdict" {

@@ -107,7 +107,7 @@ fn BookFile.write(self, book: Book) {
   io.update(@path, wait: 0s, found => {
     // The lock doesn't stop someone from copying another book here, or removing the lock.
     if found is some(contents) and not contents.is_empty() {
-      if not book.has_all_of(decode(contents)) { fail Trouble.other_work }
+      if not book.may_overwrite(decode(contents)) { fail Trouble.other_work }
     }
 
     encode(book)

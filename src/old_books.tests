@@ -35,5 +35,5 @@ test "an old book becomes the one that the same keys give today" {
   var book = copy earlier
   bring_up_to_date(edit book)
   expect book == played(sittings) and book.numbers() == earlier.numbers()
-  expect book.has_all_of(earlier) and not earlier.has_all_of(book)
+  expect book.may_overwrite(earlier) and not earlier.may_overwrite(book)
 }

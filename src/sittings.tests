@@ -196,7 +196,7 @@ test "an old book is left alone until a change, and then saved with all its work
     scenarios.power_loss()
 
     saved = decoded(read_file_bytes("book") else panic("it's gone"))
-    expect saved.has_all_of(decoded(old_file(unfinished)))
+    expect saved.may_overwrite(decoded(old_file(unfinished)))
     expect not saved.lacks_guises(12)
     expect press(start("--book book"), "b", "New case") == casebook
   })

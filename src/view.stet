@@ -35,7 +35,7 @@ spec fn is_yes_to(question: Prompt, app: App) -> Bool {
 spec fn is_safe(book: Book) -> Bool {
   book.entries.is_empty()
     or (last Shelf.save(saved) returned :saved and identical(saved, book))
-    or (last Shelf.load returned :found(kept) and kept.has_work_of(book))
+    or (last Shelf.load returned :found(kept) and book.may_quit_with(kept))
 }
 
 // This runs again after every key, so change the state only inside a handler.
