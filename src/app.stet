@@ -9,7 +9,7 @@ import ./layout
 import ./shelf { Shelf, Trouble }
 
 // What's shown below the note. After a verdict, the worksheet becomes the tally.
-pub type Page = briefing | letters(Seat) | line_up(word: Text) | worksheet | summary
+pub type Page = rules | letters(Seat) | line_up(word: Text) | worksheet | summary
 
 // A question on the bottom line, which takes the keys until it's answered.
 pub type Prompt = find | verdict | confirm(Verdict) | quit | new_case
@@ -21,7 +21,7 @@ pub type App {
   pub readonly hearing: Hearing,
   pub readonly book: Book,
   pub readonly trouble: Trouble? = none,
-  pub readonly page: Page = :briefing,
+  pub readonly page: Page = :rules,
   pub readonly cursor: Size = 0,
   pub readonly prompt: Prompt? = none,
   pub readonly casebook_row: Size? = none,
@@ -87,7 +87,7 @@ pub spec fn App.is_just_opened(self) -> Bool {
   identical(self, App { hearing: @hearing, book: @book, trouble: @trouble, page: @page })
     and @hearing.at == min(@hearing.verdicts.size, note_count - 1)
     and match @book.entries.get(@hearing.case_number()) {
-      none => @page is :briefing
+      none => @page is :rules
       some(entry) if entry.rulings.size < note_count => @page is :worksheet
       some(_) => @page is :summary
     }
@@ -106,7 +106,7 @@ pub fn App.new(number: CaseNumber, take book: Book, trouble: Trouble? = none) ->
   } else if book.entries.has(number) {
     :worksheet
   } else {
-    :briefing
+    :rules
   }
 
   App { hearing, book, trouble, page }

@@ -2,10 +2,10 @@
 import extra/tui { Run }
 import ./book { Book }
 import ./casefile { CaseNumber, note_count }
+import ./colours { outcome_style }
 import ./figures { Miss, most_missed, verdict_count }
 import ./hearing { Outcome }
 import ./layout { Line, bold, dim, run }
-import ./tally { outcome_style }
 
 const title_width = 17
 const credit_width = 2

@@ -1,11 +1,11 @@
 // Tables of counts, with a column for the note and one for each writer.
 import extra/tui { Style }
 import ./cast { Cast }
-import ./evidence { Clue, Counts, count_in_letters }
+import ./colours { writer_style }
 import ./document { Document }
+import ./evidence { Clue, Counts, count_in_letters }
 import ./habits { Form, Seat, writer_count }
 import ./layout { Line, bold, dim, run }
-import ./pages { writer_style }
 
 const label_width = 23
 const note_width = 6

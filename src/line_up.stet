@@ -1,12 +1,12 @@
 // Lines up every use of a word, and of its rival form, in the note and the known letters.
 import extra/tui { Style }
 import ./cast { Cast }
+import ./colours { writer_style }
 import ./count_table
 import ./document { Document, Token }
 import ./evidence { examine }
 import ./habits { Habit }
 import ./layout { Line, bold, dim, run }
-import ./pages { writer_style }
 
 const source_width = 12
 const longest_form = 8

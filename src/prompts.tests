@@ -10,7 +10,7 @@ with Shelf = FakeShelf {}
 test "a phrase isn't looked up, and Esc closes the prompt" {
   var player = Player(1)
   expect player.press("/on the\r").contains("Line up one word")
-  expect not player.press(escape).contains("Line up one word") and player.app.page is :briefing
+  expect not player.press(escape).contains("Line up one word") and player.app.page is :rules
 }
 
 test "looking up nothing closes the prompt, and leaves the page scrolled as it was" {

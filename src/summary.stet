@@ -2,11 +2,10 @@
 import extra/tui
 import ./casefile { note_count }
 import ./cast { Slip }
+import ./colours { outcome_style, writer_style }
 import ./habits { Habit, Style }
 import ./hearing { Hearing, full_credit }
 import ./layout { Line, bold, dim, paragraph, run }
-import ./pages { writer_style }
-import ./tally { outcome_style }
 
 const best_credit = note_count * full_credit
 

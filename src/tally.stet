@@ -1,19 +1,13 @@
 // What follows a verdict: who wrote the note, and the clues that mattered.
 import extra/tui { Style }
-import ./cast { Cast }
 import ./casefile { Note }
+import ./cast { Cast }
+import ./colours { outcome_style, writer_style }
 import ./count_table
 import ./evidence { Clue, Evidence, margin }
 import ./habits { Habit, Kind, Seat }
-import ./hearing { Outcome, Verdict, judge }
+import ./hearing { Verdict, judge }
 import ./layout { Line, bold, dim, paragraph, run }
-import ./pages { writer_style }
-
-pub table outcome_style(outcome: Outcome) -> Style {
-  :identified or :rightly_declined => Style { color: :green, bold: true }
-  :lucky_guess or :too_cautious    => Style { color: :yellow, bold: true }
-  :wrongly_accused                 => Style { color: :red, bold: true }
-}
 
 pub fn page(note: Note, verdict: Verdict, cast: Cast, spotted: [Habit], width: Size) -> List<Line> {
   outcome = judge(note, verdict)

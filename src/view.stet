@@ -5,10 +5,12 @@ import ./app { App, Page, Prompt }
 import ./book { Book }
 import ./casebook
 import ./casefile { CaseNumber, note_count }
+import ./colours { token_style, writer_style }
 import ./hearing { Verdict }
 import ./layout { Line, bold, dim, run }
+import ./letters
 import ./line_up
-import ./pages { token_style, writer_style }
+import ./rules
 import ./shelf { Shelf }
 import ./summary
 import ./tally
@@ -201,15 +203,15 @@ fn tab_bar(app: App) {
 
   sheet = if app.hearing.verdict() is none { "Sheet" } else { "Tally" }
   tabs.push(run(" w {sheet} ", Style { reverse: app.page is :worksheet }))
-  tabs.push(run(" ? Rules ", Style { reverse: app.page is :briefing }))
+  tabs.push(run(" ? Rules ", Style { reverse: app.page is :rules }))
   tabs.push(run(" b Book "))
   draw(tabs)
 }
 
 fn page_lines(app: App, width: Size) -> List<Line> {
   match app.page {
-    :briefing => pages.briefing(app.hearing.affair(), width)
-    :letters(seat) => pages.letters(app.hearing.cast(), seat, app.marked(), width)
+    :rules => rules.page(app.hearing.affair(), width)
+    :letters(seat) => letters.page(app.hearing.cast(), seat, app.marked(), width)
     :worksheet if app.hearing.verdict() is some(verdict) => tally.page(
       app.hearing.judged_notes()[app.hearing.at],
       verdict,
@@ -345,7 +347,7 @@ fn commands(edit app: App, width: Size) {
   if ui.is_pressed(:char('p')) { app.look_back() }
   if ui.is_pressed(:char('/')) { app.start_finding() }
   if ui.is_pressed(:char('w')) { app.turn_to(:worksheet) }
-  if ui.is_pressed(:char('?')) { app.turn_to(:briefing) }
+  if ui.is_pressed(:char('?')) { app.turn_to(:rules) }
   if ui.is_pressed(:char('b')) { app.show_casebook_at(0) }
   quit_key(edit app)
 }

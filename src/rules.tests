@@ -17,12 +17,3 @@ test "the rules say that writers slip, and that credit goes by the visible count
   expect screen.contains("who slips into the other form now and then, even in an imitation.")
   expect screen.contains("Credit goes by the counts that you can see: 10 for that verdict,")
 }
-
-test "a writer's key shows every word of their letters" {
-  seat = each(0..4)
-  var player = Player(1, (each(72, 80, 150), 60))
-  screen = prose(player.press("{seat + 1}"))
-  for letter in player.app.hearing.cast().samples[seat] {
-    expect screen.contains(prose(letter.text()))
-  }
-}

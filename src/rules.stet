@@ -1,37 +1,16 @@
-// The pages that the player reads: the briefing, and each writer's letters.
-import extra/tui { Color, Run, Style }
+// The Rules page, which also says what the case is about.
+import extra/tui
 import ./affairs { Affair }
 import ./casefile { note_count }
-import ./cast { Cast }
-import ./document { Token }
 import ./evidence { margin }
-import ./habits { Habit, Seat, writer_count }
 import ./hearing { Outcome, full_credit }
-import ./layout { Line, bold, dim, paragraph, run }
-
-const writer_colors: [Color; writer_count] = [:cyan, :green, :magenta, :numbered(33)]
-
-pub fn writer_style(seat: Seat) -> Style { Style { color: writer_colors[seat], bold: true } }
-
-// Colours either form of the habits in `marked`.
-pub fn token_style(token: Token, marked: [Habit]) -> Style {
-  if Habit.of_word(token.word) is some(habit) and marked.has(habit) {
-    Style { color: if habit.kind is :small { :yellow } else { :red }, bold: true, underline: true }
-  } else {
-    Style {}
-  }
-}
-
-fn introduction(cast: Cast, seat: Seat) -> Line {
-  writer = cast.writers[seat]
-  [run(writer.name(), writer_style(seat)), run(", {writer.role}")]
-}
+import ./layout { Line, bold, paragraph, run }
 
 fn topic(title: Str, text: Str, width: Size) -> List<Line> {
   tui.wrap([run("{title} ", bold), run(text)], width)
 }
 
-pub fn briefing(affair: Affair, width: Size) -> List<Line> {
+pub fn page(affair: Affair, width: Size) -> List<Line> {
   var lines = paragraph(
     "{affair.summary} You are the court's language consultant. Each of {note_count} unsigned notes was written by one of the four people whose letters are on file.",
     width,
@@ -57,16 +36,5 @@ pub fn briefing(affair: Affair, width: Size) -> List<Line> {
     "goes by the counts that you can see: {full_credit} for that verdict, {Outcome.lucky_guess.credit} for a lucky guess, {Outcome.too_cautious.credit} for needless caution and {Outcome.wrongly_accused.credit} for accusing the innocent.",
     width,
   )
-  lines
-}
-
-pub fn letters(cast: Cast, seat: Seat, marked: [Habit], width: Size) -> List<Line> {
-  var lines: List<Line> = [introduction(cast, seat)]
-  for at, letter in cast.samples[seat] {
-    title = "── Letter {at + 1} of {cast.samples[seat].size} "
-    lines.push([run(title + "─".repeat(width - title.char_count()), dim)])
-    lines += layout.set(letter, width, word => token_style(letter.tokens[word], marked))
-  }
-
   lines
 }
