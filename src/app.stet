@@ -8,8 +8,9 @@ import ./hearing { Hearing, Verdict }
 import ./layout
 import ./shelf { Shelf, Trouble }
 
-// What's shown below the note. After a verdict, the worksheet becomes the tally.
-pub type Page = rules | letters(Seat) | line_up(word: Text) | worksheet | summary
+// What's shown below the note. The sheet and the tally share a tab, and the note's verdict alone
+// decides which of them it has.
+pub type Page = rules | letters(Seat) | line_up(word: Text) | sheet_or_tally | summary
 
 // A question on the bottom line, which takes the keys until it's answered.
 pub type Prompt = find | verdict | confirm(Verdict) | quit | new_case
@@ -88,7 +89,7 @@ pub spec fn App.is_just_opened(self) -> Bool {
     and @hearing.at == min(@hearing.verdicts.size, note_count - 1)
     and match @book.entries.get(@hearing.case_number()) {
       none => @page is :rules
-      some(entry) if entry.rulings.size < note_count => @page is :worksheet
+      some(entry) if entry.rulings.size < note_count => @page is :sheet_or_tally
       some(_) => @page is :summary
     }
 }
@@ -104,7 +105,7 @@ pub fn App.new(number: CaseNumber, take book: Book, trouble: Trouble? = none) ->
   page: Page = if hearing.is_over() {
     :summary
   } else if book.entries.has(number) {
-    :worksheet
+    :sheet_or_tally
   } else {
     :rules
   }
@@ -156,7 +157,7 @@ pub fn App.cursor_down(edit self, rows: Int, width: Size) {
 }
 
 // The note's habits that the player lined up before its verdict.
-pub fn App.spotted(self) -> List<Habit> { @book.sheet(@hearing.case_number(), @hearing.at) }
+pub fn App.sheet(self) -> List<Habit> { @book.sheet(@hearing.case_number(), @hearing.at) }
 
 pub fn App.is_saved(self) -> Bool { @trouble is none }
 
@@ -187,7 +188,7 @@ fn App.line_up(edit self, word: Str) {
   @turn_to(:line_up(word))
   if @hearing.verdict() is not none { return }
   habit = Habit.of_word(word) else return
-  if @hearing.evidence().clues.any(clue => clue.habit == habit) and not @spotted().has(habit) {
+  if @hearing.evidence().clues.any(clue => clue.habit == habit) and not @sheet().has(habit) {
     @book.add_row(@hearing.case_number(), @hearing.affair().title, habit)
     @save()
   }
@@ -210,7 +211,7 @@ pub fn App.line_up_typed(edit self) {
 
 // The habits to colour in the text. A verdict reveals those that the player missed.
 pub fn App.marked(self) -> List<Habit> {
-  if @hearing.verdict() is none { return @spotted() }
+  if @hearing.verdict() is none { return @sheet() }
   @hearing.evidence().clues.filter(clue => clue.matters()).map(clue => clue.habit)
 }
 
@@ -218,7 +219,7 @@ pub fn App.give(edit self, verdict: Verdict) {
   // What the book keeps for the casebook's figures is what this note's tally is made from.
   claim @book.rulings(@hearing.case_number()).get(@hearing.at) is some(ruling)
     and @hearing.is_tallied_as(ruling.outcome, ruling.small_habits)
-    and ruling.sheet == (old self).spotted()
+    and ruling.sheet == (old self).sheet()
     and ruling.guise == @hearing.judged_notes()[@hearing.at].guise()
 
   @hearing.give(verdict)
@@ -228,12 +229,12 @@ pub fn App.give(edit self, verdict: Verdict) {
   (number, title) = (@hearing.case_number(), @hearing.affair().title)
   @book.add_ruling(number, title, verdict, outcome, small_habits, guise)
   @save()
-  (@prompt, @page) = (none, :worksheet)
+  (@prompt, @page) = (none, :sheet_or_tally)
 }
 
 pub fn App.call_next_note(edit self) {
   @hearing.call_next_note()
-  (@prompt, @page, @cursor) = (none, :worksheet, 0)
+  (@prompt, @page, @cursor) = (none, :sheet_or_tally, 0)
 }
 
 // The summary comes after the last note, which stays before the court meanwhile.
@@ -243,5 +244,5 @@ pub fn App.look_back(edit self) {
     @hearing.recall_note()
   }
 
-  (@prompt, @page, @cursor) = (none, :worksheet, 0)
+  (@prompt, @page, @cursor) = (none, :sheet_or_tally, 0)
 }

@@ -9,7 +9,7 @@ import ./habits { Habit, Kind, Seat }
 import ./hearing { Verdict, judge }
 import ./layout { Line, bold, dim, paragraph, run }
 
-pub fn page(note: Note, verdict: Verdict, cast: Cast, spotted: [Habit], width: Size) -> List<Line> {
+pub fn page(note: Note, verdict: Verdict, cast: Cast, sheet: [Habit], width: Size) -> List<Line> {
   outcome = judge(note, verdict)
   headline: Line = [
     run("{outcome.title}, +{outcome.credit}. ", outcome_style(outcome)),
@@ -21,7 +21,7 @@ pub fn page(note: Note, verdict: Verdict, cast: Cast, spotted: [Habit], width: S
     lines.push(count_table.heading(kind.heading, cast))
     for clue in note.evidence.clues {
       if clue.habit.kind == kind and clue.matters() {
-        lines.push(count_table.marked_row(clue, is_missed: not spotted.has(clue.habit)))
+        lines.push(count_table.marked_row(clue, is_missed: not sheet.has(clue.habit)))
       }
     }
 

@@ -11,10 +11,10 @@ import ./layout { Line, bold, dim, run }
 import ./letters
 import ./line_up
 import ./rules
+import ./sheet
 import ./shelf { Shelf }
 import ./summary
 import ./tally
-import ./worksheet
 
 // A smaller screen would cut counts off, and longer lines are hard to read.
 const min_columns = 72
@@ -201,8 +201,8 @@ fn tab_bar(app: App) {
     tabs.push(run(" {seat_keys[seat]} {writer.surname} ", style))
   }
 
-  sheet = if app.hearing.verdict() is none { "Sheet" } else { "Tally" }
-  tabs.push(run(" w {sheet} ", Style { reverse: app.page is :worksheet }))
+  title = if app.hearing.verdict() is none { "Sheet" } else { "Tally" }
+  tabs.push(run(" w {title} ", Style { reverse: app.page is :sheet_or_tally }))
   tabs.push(run(" ? Rules ", Style { reverse: app.page is :rules }))
   tabs.push(run(" b Book "))
   draw(tabs)
@@ -212,15 +212,15 @@ fn page_lines(app: App, width: Size) -> List<Line> {
   match app.page {
     :rules => rules.page(app.hearing.affair(), width)
     :letters(seat) => letters.page(app.hearing.cast(), seat, app.marked(), width)
-    :worksheet if app.hearing.verdict() is some(verdict) => tally.page(
+    :sheet_or_tally if app.hearing.verdict() is some(verdict) => tally.page(
       app.hearing.judged_notes()[app.hearing.at],
       verdict,
       app.hearing.cast(),
-      app.spotted(),
+      app.sheet(),
       width,
     )
     :summary => summary.page(app.hearing, width)
-    :worksheet => worksheet.page(app.hearing, app.spotted(), width)
+    :sheet_or_tally => sheet.page(app.hearing, app.sheet(), width)
     :line_up(word) => line_up.page(word, app.hearing.note_text(), app.hearing.cast(), width)
   }
 }
@@ -346,7 +346,7 @@ fn commands(edit app: App, width: Size) {
 
   if ui.is_pressed(:char('p')) { app.look_back() }
   if ui.is_pressed(:char('/')) { app.start_finding() }
-  if ui.is_pressed(:char('w')) { app.turn_to(:worksheet) }
+  if ui.is_pressed(:char('w')) { app.turn_to(:sheet_or_tally) }
   if ui.is_pressed(:char('?')) { app.turn_to(:rules) }
   if ui.is_pressed(:char('b')) { app.show_casebook_at(0) }
   quit_key(edit app)

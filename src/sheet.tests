@@ -3,7 +3,7 @@ import ./testing/player { Player }
 
 with Shelf = FakeShelf {}
 
-test "the worksheet collects the note's habits as they're lined up, and no others" {
+test "the sheet collects the note's habits as they're lined up, and no others" {
   var player = Player(3)
   clues = player.app.hearing.evidence().clues
   absent = Habit.all.first_where(habit => clues.all(clue => clue.habit != habit)) else panic("none")

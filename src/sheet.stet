@@ -1,12 +1,13 @@
-// The counts that the player has collected for this note. Adding them up is left to the player.
+// The Sheet page: the counts that the player has collected for this note. Adding them up is left to
+// the player.
 import ./count_table
 import ./evidence { margin }
 import ./habits { Habit, Kind }
 import ./hearing { Hearing }
 import ./layout { Line, dim, paragraph }
 
-pub fn page(hearing: Hearing, spotted: [Habit], width: Size) -> List<Line> {
-  if spotted.is_empty() {
+pub fn page(hearing: Hearing, sheet: [Habit], width: Size) -> List<Line> {
+  if sheet.is_empty() {
     return paragraph(
       "Nothing yet. Find a word or a mark in the note that another writer might have put differently, and line it up. Its counts will be kept here.",
       width,
@@ -16,7 +17,7 @@ pub fn page(hearing: Hearing, spotted: [Habit], width: Size) -> List<Line> {
   var lines = List<Line>()
   for kind in Kind.all {
     clues =
-      hearing.evidence().clues.filter(clue => clue.habit.kind == kind and spotted.has(clue.habit))
+      hearing.evidence().clues.filter(clue => clue.habit.kind == kind and sheet.has(clue.habit))
     if clues.is_empty() { continue }
     lines.push(count_table.heading(kind.heading, hearing.cast()))
     lines += clues.map(clue => count_table.clue_row(clue))
