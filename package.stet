@@ -9,7 +9,10 @@ limits src/main.stet
   only src/book_file, test/large_book may use files
 
   // A Case knows who wrote each note. App hands it straight to a Hearing, which keeps that private.
-  only src/app may use src/casefile.Case.new
+  only src/app, src/old_books may use src/casefile.Case.new
+
+  // Upgrading an older book composes its cases too, so no page may ask for that.
+  only src/main may use src/old_books.stet
 
   // Adding up the clues gives the right verdict away, so the only page that does it is the tally.
   only src/casefile, src/hearing, src/tally may use src/evidence.Evidence.finding

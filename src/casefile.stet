@@ -33,7 +33,8 @@ pub const note_count = 8
 // `model` is the writer whom the author was imitating, if any.
 pub data Note { text: Document, evidence: Evidence, author: Seat, model: Seat? }
 
-// Whose style a note was meant to be in.
+// A note's `model`, as the book saves it. A Seat? wouldn't do there, because none already means
+// that an older book doesn't say, so a note in its author's own style needs a case of its own.
 pub type Guise = own | imitating(Seat)
 
 pub fn Note.guise(self) -> Guise {

@@ -6,9 +6,10 @@ import settings
 import tasks
 import terminal
 import extra/term_ui as ui
-import ./app { App, bring_up_to_date }
+import ./app { App }
 import ./book_file
 import ./casefile { CaseNumber }
+import ./old_books { bring_up_to_date }
 import ./shelf { Shelf, Trouble }
 import ./view
 

@@ -1,6 +1,3 @@
-// Bringing a book from before guises were kept up to date.
-import ./app { bring_up_to_date }
-import ./book { Book }
 import ./book_file { decoded }
 import ./shelf { FakeShelf, Shelf }
 import ./testing/keys { decline_all, judge_notes }
