@@ -152,13 +152,19 @@ fn casebook_page(edit app: App, row: Size, width: Size) {
 
 // `chosen` is none for "New case".
 fn casebook_commands(edit app: App, chosen: CaseNumber?) {
-  key_hints([("↑↓", "choose"), ("Enter", "open"), ("b Esc", "back"), ("q", "quit")])
-  if ui.is_pressed(:char('b')) or ui.is_pressed(:escape) { app.close_casebook() }
-  quit_key(edit app)
-  if ui.is_pressed(:enter) { open_case(edit app, chosen) }
+  draw(key_hints([("↑↓", "choose"), ("Enter", "open"), ("b Esc", "back"), ("q", "quit")]))
+  if ui.is_pressed(:enter) {
+    open_case(edit app, chosen)
+  } else if ui.is_pressed(:char('b')) or ui.is_pressed(:escape) {
+    app.close_casebook()
+  } else {
+    quit_key(edit app)
+  }
 }
 
-// Opens a random case if there's no number.
+// Opens a random case if there's no number. `show` claims that nothing is done to the case after
+// this, and the prover can't tell that a pass has only one key. So a caller has to check for its
+// other keys in another branch, and not afterward.
 fn open_case(edit app: App, number: CaseNumber?) {
   claim identical(app.book, old app.book) and app.trouble == (old app).trouble
 
@@ -240,10 +246,17 @@ fn ignore_scroll_keys() {
   ui.intercept_keys(event => event is :key(:char('j') | :char('k') | :page_up | :page_down, _))
 }
 
-fn key_hints(hints: [(Str, Str)]) {
-  var line = Line()
-  for (key, action) in hints { line += [run("  {key}", bold), run(" {action}", dim)] }
-  draw(line)
+// Each hint is a key, and what it does.
+fn key_hints(hints: [(Str, Str)]) -> Line {
+  hints.flat_map(((key, action)) => [run("  {key}", bold), run(" {action}", dim)])
+}
+
+// Draws a question, and returns true at y. n or Esc closes it.
+fn answers_yes(edit app: App, question: Str, hints: [(Str, Str)]) -> Bool {
+  draw([run("  {question}", bold), run(" ", dim)] + key_hints(hints))
+  if ui.is_pressed(:char('y')) { return true }
+  if ui.is_pressed(:escape) or ui.is_pressed(:char('n')) { app.close_prompt() }
+  false
 }
 
 fn find_prompt(edit app: App) {
@@ -271,16 +284,15 @@ fn verdict_prompt(edit app: App) {
   if ui.is_pressed(:escape) { app.close_prompt() }
 }
 
-// If the input stalls inside a key such as End, or a turn of the wheel, its digits arrive as keys.
+// A verdict is final, so this asks first, because a digit may not have been typed at all. If the
+// input stalls inside a key such as End, or a turn of the wheel, its digits arrive as keys.
 fn confirm_prompt(edit app: App, verdict: Verdict) {
   question = match verdict {
     :name(seat) => "Name {app.hearing.cast().writers[seat].surname}?"
     :too_thin => "Declare the evidence too thin?"
   }
 
-  key_hints([(question, ""), ("y", "yes"), ("n Esc", "back")])
-  if ui.is_pressed(:char('y')) { app.give(verdict) }
-  if ui.is_pressed(:escape) or ui.is_pressed(:char('n')) { app.close_prompt() }
+  if answers_yes(edit app, question, [("y", "yes"), ("n Esc", "back")]) { app.give(verdict) }
 }
 
 fn quit_key(edit app: App) {
@@ -291,18 +303,15 @@ fn quit_key(edit app: App) {
 
 fn quit_prompt(edit app: App) {
   if app.trouble is some(trouble) { draw([run("  {trouble.reason()}", warning)]) }
-  key_hints([("Quit without saving?", ""), ("y", "quit"), ("Esc", "back")])
-  if ui.is_pressed(:char('y')) { ui.quit() }
-  if ui.is_pressed(:escape) or ui.is_pressed(:char('n')) { app.close_prompt() }
+  if answers_yes(edit app, "Quit without saving?", [("y", "quit"), ("Esc", "back")]) { ui.quit() }
 }
 
 fn new_case_prompt(edit app: App) {
-  key_hints([("Start a new case?", ""), ("y", "start"), ("Esc", "back")])
-
   // The page would still scroll, as it does under the other prompts.
   ignore_scroll_keys()
-  if ui.is_pressed(:escape) or ui.is_pressed(:char('n')) { app.close_prompt() }
-  if ui.is_pressed(:char('y')) { open_case(edit app, none) }
+  if answers_yes(edit app, "Start a new case?", [("y", "start"), ("Esc", "back")]) {
+    open_case(edit app, none)
+  }
 }
 
 // Handles the one key that moves the case along, and returns its hint.
@@ -338,7 +347,7 @@ fn commands(edit app: App, width: Size) {
   }
 
   hints += [("/", "find"), ("j k", "scroll"), ("p", "back"), next_step(edit app), ("q", "quit")]
-  key_hints(hints)
+  draw(key_hints(hints))
 
   for seat, key in seat_keys {
     if ui.is_pressed(:char(key)) { app.turn_to(:letters(seat)) }
