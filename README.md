@@ -72,7 +72,7 @@ These rules are proved of what the game works out and keeps. Drawing it on the s
 - Evidence that meets the margin never points at an innocent writer. That's checked on every note as it's composed, and a draft that fails is thrown away.
 - Every note shows a striking habit, and each writer's letters show their own at least twice. Drafts are checked for that in the same way.
 - A save doesn't drop a verdict or a row that's in the file, even if another book was copied there during the game. Each save checks that, and fails if it would.
-- The build refuses any page but the tally that asks for the points or the right verdict, or tries a verdict out, by the limits in package.stet. They wouldn't stop a page from adding up the counts by itself, or src/view.stet from calling the tally too soon. That's left to the tests below.
+- The build refuses any page but the tally that asks for the points or the right verdict, or tries a verdict out, by the limits in package.stet. They wouldn't stop a page from adding up the counts by itself, or src/page_pane.stet from calling the tally too soon. That's left to the tests below.
 
 ## What's only tested
 - **The counts on the screen.** One test plays 25 cases from the screen alone, recounts every habit's figures by its own method, and has to score 80 of 80. Another recounts ordinary words in six cases, and a third recounts the summary's slips in random ones.

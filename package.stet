@@ -23,7 +23,8 @@ limits src/main.stet
   // So does judging a made-up Note, or giving a trial verdict on a copy of the case.
   only src/hearing, src/tally may use src/hearing.judge
   only src/app may use src/hearing.Hearing.give
-  only src/view may use src/tally.page, src/app.App.give
+  only src/page_pane may use src/tally.page
+  only src/view may use src/app.App.give
 
   // A slip tells a writer's real habit, which waits for the summary.
   only src/summary may use src/cast.Cast.slips

@@ -1,8 +1,10 @@
-// The colours that several pages share.
+// The colours that several parts of the screen share.
 import extra/tui { Color, Style }
 import ./document { Token }
 import ./habits { Habit, Seat, writer_count }
 import ./hearing { Outcome }
+
+pub const warning = Style { color: :red, bold: true }
 
 const writer_colours: [Color; writer_count] = [:cyan, :green, :magenta, :numbered(33)]
 

@@ -5,16 +5,12 @@ import ./app { App, Page, Prompt }
 import ./book { Book }
 import ./casebook
 import ./casefile { CaseNumber, note_count }
-import ./colours { token_style, writer_style }
+import ./colours { token_style, warning, writer_style }
 import ./hearing { Verdict }
 import ./layout { Line, bold, dim, run }
-import ./letters
-import ./line_up
-import ./rules
-import ./sheet
+import ./page_pane
 import ./shelf { Shelf }
-import ./summary
-import ./tally
+import ./widgets { draw, key_hints, save_warning, seat_keys }
 
 // A smaller screen would cut counts off, and longer lines are hard to read.
 const min_columns = 72
@@ -23,11 +19,7 @@ const max_columns = 100
 
 // The note's border and padding take this many columns, and a page's margins and scrollbar the
 // same.
-const frame_columns = 4
-
-const seat_keys = ['1', '2', '3', '4']
-
-const warning = Style { color: :red, bold: true }
+pub const frame_columns = 4
 
 // The question was already open, and the key that's being handled is y.
 spec fn is_yes_to(question: Prompt, app: App) -> Bool {
@@ -108,7 +100,7 @@ fn desk(edit app: App, width: Size) {
   title_bar(app)
   if app.page is not :summary { disputed_note(app, width) }
   tab_bar(app)
-  current_page(app, width)
+  page_pane.show(app, width)
   match app.prompt {
     none => commands(edit app, width)
     some(:verdict) => verdict_prompt(edit app)
@@ -121,8 +113,8 @@ fn desk(edit app: App, width: Size) {
 
 fn casebook_page(edit app: App, row: Size, width: Size) {
   // A page that isn't drawn forgets how far it was scrolled.
-  ui.column(height: :fixed(0), () => current_page(app, width))
-  ignore_scroll_keys()
+  ui.column(height: :fixed(0), () => page_pane.show(app, width))
+  page_pane.ignore_scroll_keys()
 
   ui.row(padding: (1, 0), () => {
     draw([run("Casebook", bold)])
@@ -168,14 +160,8 @@ fn casebook_commands(edit app: App, chosen: CaseNumber?) {
 fn open_case(edit app: App, number: CaseNumber?) {
   claim identical(app.book, old app.book) and app.trouble == (old app).trouble
 
-  ui.scroll_to(list_name(app), 0)  // The next case's page may have the same name.
+  page_pane.scroll_to_top(app)  // The next case's page may have the same name.
   app = App(number else app.book.random_number(), app.book, app.trouble)
-}
-
-fn draw(line: Line) { ui.styled_text(line, wraps: false) }
-
-fn save_warning(app: App) {
-  if not app.is_saved() { draw([run("Not saved", warning)]) }
 }
 
 fn title_bar(app: App) {
@@ -212,43 +198,6 @@ fn tab_bar(app: App) {
   tabs.push(run(" ? Rules ", Style { reverse: app.page is :rules }))
   tabs.push(run(" b Book "))
   draw(tabs)
-}
-
-fn page_lines(app: App, width: Size) -> List<Line> {
-  match app.page {
-    :rules => rules.page(app.hearing.affair(), width)
-    :letters(seat) => letters.page(app.hearing.cast(), seat, app.marked(), width)
-    :sheet_or_tally if app.hearing.verdict() is some(verdict) => tally.page(
-      app.hearing.judged_notes()[app.hearing.at],
-      verdict,
-      app.hearing.cast(),
-      app.sheet(),
-      width,
-    )
-    :summary => summary.page(app.hearing, width)
-    :sheet_or_tally => sheet.page(app.hearing, app.sheet(), width)
-    :line_up(word) => line_up.page(word, app.hearing.note_text(), app.hearing.cast(), width)
-  }
-}
-
-// The list is named after its page, so that another page starts at the top.
-fn list_name(app: App) -> Text { "{app.page} {app.hearing.at} {app.hearing.verdicts.size}" }
-
-fn current_page(app: App, width: Size) {
-  lines = page_lines(app, width)
-  name = list_name(app)
-  ui.scroll_list(name, lines.size, takes_focus: false, at => draw([run("  ")] + lines[at]))
-  if ui.is_pressed(:char('j')) { ui.scroll_by(name, 3) }
-  if ui.is_pressed(:char('k')) { ui.scroll_by(name, -3) }
-}
-
-fn ignore_scroll_keys() {
-  ui.intercept_keys(event => event is :key(:char('j') | :char('k') | :page_up | :page_down, _))
-}
-
-// Each hint is a key, and what it does.
-fn key_hints(hints: [(Str, Str)]) -> Line {
-  hints.flat_map(((key, action)) => [run("  {key}", bold), run(" {action}", dim)])
 }
 
 // Draws a question, and returns true at y. n or Esc closes it.
@@ -308,7 +257,7 @@ fn quit_prompt(edit app: App) {
 
 fn new_case_prompt(edit app: App) {
   // The page would still scroll, as it does under the other prompts.
-  ignore_scroll_keys()
+  page_pane.ignore_scroll_keys()
   if answers_yes(edit app, "Start a new case?", [("y", "start"), ("Esc", "back")]) {
     open_case(edit app, none)
   }
