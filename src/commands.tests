@@ -1,4 +1,3 @@
-// The keys that play a case.
 import ./casefile { Case }
 import ./hearing { whole_case }
 import ./layout

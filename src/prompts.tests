@@ -1,5 +1,4 @@
 import ./book { Book }
-import ./hearing { Verdict }
 import ./shelf { FakeShelf, Shelf }
 import ./testing/keys { decline_all, down, escape, left, page_down, page_up, right, up }
 import ./testing/player { Player }

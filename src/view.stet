@@ -4,13 +4,15 @@ import extra/tui { Style }
 import ./app { App, Page, Prompt }
 import ./book { Book }
 import ./casebook
-import ./casefile { CaseNumber, note_count }
-import ./colours { token_style, warning, writer_style }
-import ./hearing { Verdict }
+import ./casefile { note_count }
+import ./colours { token_style, writer_style }
+import ./commands
+import ./hearing
 import ./layout { Line, bold, dim, run }
 import ./page_pane
+import ./prompts
 import ./shelf { Shelf }
-import ./widgets { draw, key_hints, save_warning, seat_keys }
+import ./widgets { draw, save_warning, seat_keys }
 
 // A smaller screen would cut counts off, and longer lines are hard to read.
 const min_columns = 72
@@ -89,10 +91,10 @@ pub fn show(edit app: App) {
 fn too_small(edit app: App) {
   save_warning(app)
   if app.prompt == :quit {
-    quit_prompt(edit app)
+    prompts.quit_prompt(edit app)
   } else {
     ui.text("Please enlarge the terminal to {min_columns} by {min_rows}, or press q to quit.")
-    quit_key(edit app)
+    commands.quit_key(edit app)
   }
 }
 
@@ -102,12 +104,8 @@ fn desk(edit app: App, width: Size) {
   tab_bar(app)
   page_pane.show(app, width)
   match app.prompt {
-    none => commands(edit app, width)
-    some(:verdict) => verdict_prompt(edit app)
-    some(:confirm(verdict)) => confirm_prompt(edit app, verdict)
-    some(:quit) => quit_prompt(edit app)
-    some(:find) => find_prompt(edit app)
-    some(:new_case) => new_case_prompt(edit app)
+    none => commands.for_case(edit app, width)
+    some(prompt) => prompts.show(edit app, prompt)
   }
 }
 
@@ -136,32 +134,10 @@ fn casebook_page(edit app: App, row: Size, width: Size) {
 
   app.show_casebook_at(chosen)
   if app.prompt == :quit {
-    quit_prompt(edit app)
+    prompts.quit_prompt(edit app)
   } else {
-    casebook_commands(edit app, if chosen == 0 { none } else { numbers[chosen - 1] })
+    commands.for_casebook(edit app, if chosen == 0 { none } else { numbers[chosen - 1] })
   }
-}
-
-// `chosen` is none for "New case".
-fn casebook_commands(edit app: App, chosen: CaseNumber?) {
-  draw(key_hints([("↑↓", "choose"), ("Enter", "open"), ("b Esc", "back"), ("q", "quit")]))
-  if ui.is_pressed(:enter) {
-    open_case(edit app, chosen)
-  } else if ui.is_pressed(:char('b')) or ui.is_pressed(:escape) {
-    app.close_casebook()
-  } else {
-    quit_key(edit app)
-  }
-}
-
-// Opens a random case if there's no number. `show` claims that nothing is done to the case after
-// this, and the prover can't tell that a pass has only one key. So a caller has to check for its
-// other keys in another branch, and not afterward.
-fn open_case(edit app: App, number: CaseNumber?) {
-  claim identical(app.book, old app.book) and app.trouble == (old app).trouble
-
-  page_pane.scroll_to_top(app)  // The next case's page may have the same name.
-  app = App(number else app.book.random_number(), app.book, app.trouble)
 }
 
 fn title_bar(app: App) {
@@ -198,114 +174,4 @@ fn tab_bar(app: App) {
   tabs.push(run(" ? Rules ", Style { reverse: app.page is :rules }))
   tabs.push(run(" b Book "))
   draw(tabs)
-}
-
-// Draws a question, and returns true at y. n or Esc closes it.
-fn answers_yes(edit app: App, question: Str, hints: [(Str, Str)]) -> Bool {
-  draw([run("  {question}", bold), run(" ", dim)] + key_hints(hints))
-  if ui.is_pressed(:char('y')) { return true }
-  if ui.is_pressed(:escape) or ui.is_pressed(:char('n')) { app.close_prompt() }
-  false
-}
-
-fn find_prompt(edit app: App) {
-  ui.row(gap: 1, padding: (2, 0), () => {
-    ui.label("Line up one word or mark:", style: bold)
-    if ui.text_input("word", edit app.typed) { app.line_up_typed() }
-    ui.label("Esc cancel", style: dim)
-  })
-
-  if ui.is_pressed(:escape) { app.close_prompt() }
-}
-
-fn verdict_prompt(edit app: App) {
-  var choices: Line = [run("  Name", bold)]
-  for seat, writer in app.hearing.cast().writers {
-    choices.push(run("  {seat_keys[seat]} {writer.surname}", writer_style(seat)))
-  }
-
-  draw(choices + [run("  t too thin", bold), run("  Esc back", dim)])
-  for seat, key in seat_keys {
-    if ui.is_pressed(:char(key)) { app.ask(:confirm(:name(seat))) }
-  }
-
-  if ui.is_pressed(:char('t')) { app.ask(:confirm(:too_thin)) }
-  if ui.is_pressed(:escape) { app.close_prompt() }
-}
-
-// A verdict is final, so this asks first, because a digit may not have been typed at all. If the
-// input stalls inside a key such as End, or a turn of the wheel, its digits arrive as keys.
-fn confirm_prompt(edit app: App, verdict: Verdict) {
-  question = match verdict {
-    :name(seat) => "Name {app.hearing.cast().writers[seat].surname}?"
-    :too_thin => "Declare the evidence too thin?"
-  }
-
-  if answers_yes(edit app, question, [("y", "yes"), ("n Esc", "back")]) { app.give(verdict) }
-}
-
-fn quit_key(edit app: App) {
-  if ui.is_pressed(:char('q')) {
-    if app.save_if_lacking() { ui.quit() } else { app.ask(:quit) }
-  }
-}
-
-fn quit_prompt(edit app: App) {
-  if app.trouble is some(trouble) { draw([run("  {trouble.reason()}", warning)]) }
-  if answers_yes(edit app, "Quit without saving?", [("y", "quit"), ("Esc", "back")]) { ui.quit() }
-}
-
-fn new_case_prompt(edit app: App) {
-  // The page would still scroll, as it does under the other prompts.
-  page_pane.ignore_scroll_keys()
-  if answers_yes(edit app, "Start a new case?", [("y", "start"), ("Esc", "back")]) {
-    open_case(edit app, none)
-  }
-}
-
-// Handles the one key that moves the case along, and returns its hint.
-fn next_step(edit app: App) -> (Str, Str) {
-  if app.hearing.verdict() is none {
-    if ui.is_pressed(:char('v')) { app.ask(:verdict) }
-    ("v", "verdict")
-  } else if app.hearing.at < note_count - 1 {
-    if ui.is_pressed(:char('n')) { app.call_next_note() }
-    ("n", "next note")
-  } else if app.page is not :summary {
-    if ui.is_pressed(:char('n')) { app.turn_to(:summary) }
-    ("n", "sum up")
-  } else {
-    if ui.is_pressed(:char('n')) { app.ask(:new_case) }
-    ("n", "new case")
-  }
-}
-
-fn cursor_keys(edit app: App, width: Size) {
-  if ui.is_pressed(:left) { app.cursor_left() }
-  if ui.is_pressed(:right) { app.cursor_right() }
-  if ui.is_pressed(:up) { app.cursor_down(-1, width) }
-  if ui.is_pressed(:down) { app.cursor_down(1, width) }
-  if ui.is_pressed(:enter) { app.line_up_at_cursor() }
-}
-
-fn commands(edit app: App, width: Size) {
-  var hints = List<(Str, Str)>()
-  if app.page is not :summary {
-    cursor_keys(edit app, width)
-    hints = [("←↑↓→ Enter", "line up")]
-  }
-
-  hints += [("/", "find"), ("j k", "scroll"), ("p", "back"), next_step(edit app), ("q", "quit")]
-  draw(key_hints(hints))
-
-  for seat, key in seat_keys {
-    if ui.is_pressed(:char(key)) { app.turn_to(:letters(seat)) }
-  }
-
-  if ui.is_pressed(:char('p')) { app.look_back() }
-  if ui.is_pressed(:char('/')) { app.start_finding() }
-  if ui.is_pressed(:char('w')) { app.turn_to(:sheet_or_tally) }
-  if ui.is_pressed(:char('?')) { app.turn_to(:rules) }
-  if ui.is_pressed(:char('b')) { app.show_casebook_at(0) }
-  quit_key(edit app)
 }
