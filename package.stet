@@ -25,7 +25,7 @@ limits src/main.stet
   only src/app may use src/hearing.Hearing.give
   only src/page_pane may use src/tally.page
   only src/prompts may use src/app.App.give
-  only src/view may use src/prompts.show
+  only src/case_screen may use src/prompts.show
 
   // A slip tells a writer's real habit, which waits for the summary.
   only src/summary may use src/cast.Cast.slips

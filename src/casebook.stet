@@ -1,4 +1,4 @@
-// The casebook page: how the player has fared over all cases, and a row for each.
+// The casebook's lines: how the player has fared over all cases, and a row for each.
 import extra/tui { Run }
 import ./book { Book }
 import ./casefile { CaseNumber, note_count }

@@ -1,18 +1,15 @@
-// The screen, and what each key does. The note stays at the top, with a page below it.
+// The frame around the screens, and what's proved of every key.
 import extra/term_ui as ui
-import extra/tui { Style }
-import ./app { App, Page, Prompt }
+import ./app { App, Prompt }
 import ./book { Book }
-import ./casebook
-import ./casefile { note_count }
-import ./colours { token_style, writer_style }
+import ./case_screen
+import ./casebook_screen
+import ./casefile
 import ./commands
 import ./hearing
-import ./layout { Line, bold, dim, run }
-import ./page_pane
 import ./prompts
 import ./shelf { Shelf }
-import ./widgets { draw, save_warning, seat_keys }
+import ./widgets { save_warning }
 
 // A smaller screen would cut counts off, and longer lines are hard to read.
 const min_columns = 72
@@ -80,8 +77,8 @@ pub fn show(edit app: App) {
       used = min(columns, max_columns)
       ui.row(height: :fill, padding: ((columns - used) / 2, 0), () => {
         ui.column(width: :fixed(used), () => match app.casebook_row {
-          none => desk(edit app, used - frame_columns)
-          some(row) => casebook_page(edit app, row, used - frame_columns)
+          none => case_screen.show(edit app, used - frame_columns)
+          some(row) => casebook_screen.show(edit app, row, used - frame_columns)
         })
       })
     }
@@ -96,82 +93,4 @@ fn too_small(edit app: App) {
     ui.text("Please enlarge the terminal to {min_columns} by {min_rows}, or press q to quit.")
     commands.quit_key(edit app)
   }
-}
-
-fn desk(edit app: App, width: Size) {
-  title_bar(app)
-  if app.page is not :summary { disputed_note(app, width) }
-  tab_bar(app)
-  page_pane.show(app, width)
-  match app.prompt {
-    none => commands.for_case(edit app, width)
-    some(prompt) => prompts.show(edit app, prompt)
-  }
-}
-
-fn casebook_page(edit app: App, row: Size, width: Size) {
-  // A page that isn't drawn forgets how far it was scrolled.
-  ui.column(height: :fixed(0), () => page_pane.show(app, width))
-  page_pane.ignore_scroll_keys()
-
-  ui.row(padding: (1, 0), () => {
-    draw([run("Casebook", bold)])
-    ui.spacer()
-    save_warning(app)
-  })
-
-  for line in casebook.heading(app.book) { draw([run("  ")] + line) }
-
-  numbers = app.book.numbers()
-  digits = "{numbers.max() else 1}".size
-  chosen = ui.list("cases", numbers.size + 1, row, at => {
-    if at == 0 {
-      draw([run("  New case")])
-    } else {
-      draw([run("  ")] + casebook.row(app.book, numbers[at - 1], digits, width))
-    }
-  })
-
-  app.show_casebook_at(chosen)
-  if app.prompt == :quit {
-    prompts.quit_prompt(edit app)
-  } else {
-    commands.for_casebook(edit app, if chosen == 0 { none } else { numbers[chosen - 1] })
-  }
-}
-
-fn title_bar(app: App) {
-  ui.row(padding: (1, 0), () => {
-    draw([run(app.hearing.affair().title, bold), run("  case {app.hearing.case_number()}", dim)])
-    ui.spacer()
-    save_warning(app)
-    draw([run("  Credit ", dim), run("{app.hearing.credit()}", bold)])
-  })
-}
-
-fn disputed_note(app: App, width: Size) {
-  ui.panel("Who wrote this note? ({app.hearing.at + 1} of {note_count})", padding: (1, 0), () => {
-    note = app.hearing.note_text()
-    marked = app.marked()
-    lines = layout.set(note, width, at => Style {
-      ..token_style(note.tokens[at], marked),
-      reverse: at == app.cursor,
-    })
-
-    for line in lines { draw(line) }
-  })
-}
-
-fn tab_bar(app: App) {
-  var tabs: Line = [run(" ")]
-  for seat, writer in app.hearing.cast().writers {
-    style = Style { ..writer_style(seat), reverse: app.page == :letters(seat) }
-    tabs.push(run(" {seat_keys[seat]} {writer.surname} ", style))
-  }
-
-  title = if app.hearing.verdict() is none { "Sheet" } else { "Tally" }
-  tabs.push(run(" w {title} ", Style { reverse: app.page is :sheet_or_tally }))
-  tabs.push(run(" ? Rules ", Style { reverse: app.page is :rules }))
-  tabs.push(run(" b Book "))
-  draw(tabs)
 }

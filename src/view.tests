@@ -1,6 +1,5 @@
 import ./shelf { FakeShelf }
 import ./testing/player { Player }
-import ./testing/screens { prose }
 
 with Shelf = FakeShelf {}
 
@@ -12,41 +11,6 @@ test "a screen of any size can be drawn" (columns: u8, rows: u8) {
 test "a small screen asks to be enlarged" {
   var player = Player(1, each((71, 24), (80, 17)))
   expect player.press("").contains("Please enlarge")
-}
-
-test "the title bar adds up the credit as it's earned" {
-  var player = Player(12)
-  expect prose(player.press("")).contains("case 12 Credit 0 ")
-  for (keys, credit) in [("vty", 10), ("nvty", 20), ("nvty", 23), ("nvty", 33), ("n", 33)] {
-    expect prose(player.press(keys)).contains("case 12 Credit {credit} ")
-  }
-}
-
-// The words and marks that are underlined after these keys, in order, each with its colour.
-fn underlined_after(edit player: Player, keys: Str) -> List<Text> {
-  _ = player.press(keys)
-  runs = player.styled_rows().flat_map(row => row).filter(part => part.style.underline)
-  runs.map(part => "{part.text} {part.style.color}")
-}
-
-test "the sheet's habits are underlined in the text, and after the verdict all of the tally's" {
-  var player = Player(12, (80, 50))
-  expect underlined_after(edit player, "") == []
-  expect underlined_after(edit player, "/till\r") == ["till yellow"]
-
-  // The first is the note's, above Okafor's letters.
-  expect underlined_after(edit player, "3").sorted()
-    == ["till", "till", "until", "until", "until"].map(word => "{word} yellow")
-
-  yellow = ["Perhaps", "on", "whilst", "till", "among", "among", ";", ";"]
-  expect underlined_after(edit player, "vty").sorted()
-    == (yellow.map(word => "{word} yellow") + ["shew red"]).sorted()
-  note = player.styled_rows().filter(row => row.any(part => part.text.contains("│")))
-  for word in ["believe", "night"] {
-    expect note.any(row => row.any(part => part.text.contains(word) and part.style == Style {}))
-  }
-
-  expect underlined_after(edit player, "n") == []
 }
 
 test "on a wide screen, the note's frame is 100 columns wide and in the middle" {
