@@ -1,94 +1,113 @@
 # Who Wrote This Note
 
-An authorship game for the terminal. You're a court's language consultant, with three known letters from each of four people, and eight disputed notes. Some notes are imitations, which copy a writer's striking habits ("thru", "!!") but keep the forger's own small ones ("whilst", ":").
+This is a terminal game about telling writers apart by habits that they don't know they have. You're a court's language consultant. A case gives you three letters from each of four people, and eight unsigned notes. For each note, you either name its author or say that the evidence is too thin.
+
+Some notes are imitations. A forger copies a writer's *striking* habits, such as "thru" or "!!", but keeps their own *small* ones, such as "whilst" for "while". So only small habits count.
+
+## Your first note
+You need a terminal of at least 72 by 18, and 80 by 24 is better. These commands build the game, and start case 12 on a new *casebook*, which is the file that keeps your work.
 
     stet build
-    tmp/main              # the unfinished case that changed last, or else a random one
-    tmp/main --case 12    # the same case every time
-    tmp/main --book PATH  # with another casebook
+    tmp/main --case 12 --book "$(mktemp -d)/casebook"
 
-It needs a terminal of at least 72 by 18, and is at its best from 80 by 24.
-
-## Playing
-Look through the note for anything that another writer might have put differently, and line it up:
+The first note says "You have till Saturday night", where another writer might have put "until". Type `/till` and press Enter to *line up* that word. The game quotes every use of both forms, and counts them:
 
     A small habit          Note  Ashdown  Ellery   Okafor   Quill
     till vs until          1–0   4–0      0–2      1–3      0–4
 
-Each small habit gives a point to every writer whose letters favour the same form as the note, so this one scores for Ashdown. Striking habits score nothing. **The margin is 2 points:** name the writer who leads all the others by that much, or else say that the evidence is too thin. That verdict earns 10. A lucky guess or needless caution earns 3, and accusing the innocent earns 0.
+A small habit gives a point to each writer whose letters favour the same form as the note, so this one scores for Ashdown. Line up `/whilst`, `/among`, `/on`, `/perhaps` and `/;` in the same way, and press `w` to see all six rows on your *sheet*. They come to 4 points for Okafor, 3 for Quill and 2 for each of the others.
 
-A writer slips into the other form of a small habit now and then, even in an imitation, and credit goes by the counts that you can see. The summary gives each writer's real habits, and a line for each one that their letters lean against.
+It takes a lead of 2 points, the *margin*, to name a writer, and Okafor leads by only 1. So press `v` for a verdict, `t` for too thin and `y` to confirm it. The *tally* then says who wrote the note, and shows the clues that mattered:
+
+    Rightly declined, +10. Imogen Okafor wrote it. Okafor leads Quill by only 1
+    (the margin is 2), winning "whilst", "perhaps" but losing "on".
+    Small habits           Note  Ashdown  Ellery   Okafor   Quill
+    whilst vs while        1–0   0–2      0–3      6–0 ✓    2–2
+    among vs amongst       2–0   0–3      2–5      2–0 ✓    3–0 ✓
+    on vs upon             1–0   0–1      1–0 ✓    1–4      5–0 ✓
+    till vs until          1–0   4–0 ✓    0–2      1–3      0–4
+    perhaps vs maybe       1–0   0–0      1–4      5–0 ✓    0–3
+    ; vs :                 2–0   4–0 ✓    5–0 ✓    3–0 ✓    3–0 ✓
+    Points                       2        2        4        3
+    Striking (no points)   Note  Ashdown  Ellery   Okafor   Quill
+    shew vs show *         1–0   0–2      0–2      3–0 ✓    0–2
+    ✓ favours the same form as the note   * you didn't line this up
+
+Press `n` for the next note, or `q` to quit.
+
+## Playing on
+A verdict that follows the evidence earns 10 credit. A lucky guess or needless caution earns 3, and accusing the innocent earns nothing. Writers sometimes *slip* into the other form of a small habit, even in an imitation, and credit goes by the counts that you can see. After the eighth note, a *summary* shows each writer's real habits, and those that their letters lean against.
 
 | Key | What it does |
 |-|-|
-| Arrows, Enter | Choose a word or mark in the note, and line up its uses |
+| Arrows, Enter | Choose a word or mark in the note, and line it up |
 | `/` | Type a word to line up |
 | `1` to `4` | Read a writer's letters |
-| `w` | See the counts that you've collected, or the tally after a verdict |
+| `w` | See your sheet, or the tally after a verdict |
 | `j`, `k`, Page Down, Page Up | Scroll |
-| `v`, then `1` to `4` or `t` | Name the author, or declare the evidence too thin, which asks first |
-| `y`, or `n` or Esc | At that question, give the verdict, or go back to the page without one |
-| `n` | Go on to the next note, the summary or a new case, which asks first |
-| `p` | Go back to the note before, and its tally |
-| `b` | Open the casebook, or go back from it |
+| `v`, then `1` to `4` or `t` | Name the author, or declare the evidence too thin |
+| `y`, or `n` or Esc | Answer a question with yes, or go back |
+| `n`, `p` | Go on to the next note, the summary or a new case, or back a note |
+| `b` | Open or close the casebook |
 | `?`, `q` | Read the rules, or quit |
 
-At "Name Ellery?" or "Declare the evidence too thin?", only `y` gives the verdict. The page still scrolls, and the game's other keys do nothing.
+If `[` or a capital `O` comes right behind Esc, the two look like an arrow key and the question stays open. Press Esc again.
 
-Esc closes a prompt, unless `[` or a capital `O` comes right behind it, since that can't be told from the start of an arrow key. If the prompt stays open, press Esc again.
+## Your casebook
+Each verdict and each row of a sheet is saved before it's shown, in `~/.local/share/whowrote/casebook` unless `--book` names another file. Without `--case`, the game reopens the unfinished case that changed last, or else starts a random one. You can read a finished case again, but not replay it in the same book.
 
-## The casebook
-Each verdict and each row of a sheet is saved before it's shown, and a case reopens where you left off. A finished case can be read again, but not replayed in the same book. `b` shows how your verdicts have fared, the three small habits that you've missed most often, and a list of your cases. Choose one, or "New case", with Up, Down and Enter.
+Press `b` to see how your verdicts have fared, the three small habits that you miss most, and your cases, which you open with Up, Down and Enter. "Fooled by 2 of 4" means that you've judged four imitations in that case, and put two of them down to the writer who was imitated. A long case number can cut the titles short.
 
-    Case 12  The Paste Tiara    8 of 8  Credit 36  Fooled by 2 of 4
+A book from before that figure still opens. Until it next changes, each start takes up to a few seconds for 1,000 cases, and afterward the older game can't read it.
 
-Four of that case's notes were imitations, thin or clear, and you put two of them down to the writer who was being imitated. Naming some other innocent writer isn't being fooled, and nor is declaring the evidence too thin. In an unfinished case, only the notes that have verdicts are counted, so the figure gives no answer away. If long case numbers leave too little room, the titles are cut short.
+If the book is unreadable, damaged, from a newer game, in use or not a casebook, the game says so, leaves it untouched and exits with 1. It keeps no spare copy. You can ignore the `.lock` file beside the book, unless the game says that it can't use it.
 
-A book from before that figure gets it for every case. Until its next change, the game works the figures out at each start, which takes a few seconds at most for 1,000 cases. After that change, an older version of the game can't read the book.
-
-The book is `~/.local/share/whowrote/casebook`, unless `--book` names another. A missing or empty one is new. If it can't be read, is damaged or from a newer game, isn't a casebook or is in use by another game, the game says so, leaves it untouched and exits with 1. The game keeps no spare copy. An empty file with `.lock` added to the book's name stays beside it, and needs no attention unless the game says that it can't use it.
-
-If a save fails, every page says "Not saved", until a later change saves everything.
-
-If the book's file lacks any of your verdicts or rows, because a save failed or the file was removed or replaced, `q` and Ctrl-C first try to save. If that fails, `q` says why and asks "Quit without saving?", while Ctrl-C still ends the game. If the file lacks nothing, quitting leaves it untouched, and with no work it makes no book.
+If a save fails, every page says "Not saved" until a later one succeeds. `q` and Ctrl-C save any work that the file lacks. If that fails, `q` says why and asks before it quits, but Ctrl-C still ends the game. A signal, such as from closing the terminal, ends it without another try at saving.
 
 ## What's proved
-These rules are proved of what the game works out and keeps. Drawing it on the screen, reading and writing the book's file, and which case the game starts on are only tested.
+The compiler proves these rules of what the game works out and keeps. Drawing it on the screen, reading and writing the book's file, and choosing which case to start on are only tested.
 
-- **Counts.** A note's clues count exactly the words and marks of that note and the known letters, and each habit that the note uses is counted once. Splitting text into words and marks is only tested.
-- **Slips.** The summary's slips are exactly the small habits whose other form is the more frequent in that writer's letters, each once, with the letters' own counts. Their order is only tested.
-- **Credit.** Declining earns the full 10 exactly when no writer leads by 2 points on small habits. Naming a writer earns it exactly when they wrote the note and lead by that margin. Otherwise, declining or naming the author earns 3, and accusing anyone else earns nothing. The open case's total counts each verdict once, and is perfect exactly when every verdict went by the visible evidence. Which writer a key names is only tested, and so is what an outcome is called, such as "Too cautious" or "A lucky guess".
-- **A case doesn't change.** While a case is open, no key changes its writers, their habits, their letters, the notes or a verdict that's been given. A case is opened only by Enter in the casebook, or by `y` at "Start a new case?". That's asked only on the summary, which can't appear before the last verdict.
-- **Asking first.** A verdict is given only by `y`, while the question about that same verdict is open. The question's wording, and so the surname in it, is only tested.
-- **The book.** No key takes a verdict out of the book, or changes it or its sheet. An open case has exactly the verdicts that the book has for it, and a random case is never one that's in the book. The game counts a change as saved only after a save of the whole book has reported success.
-- **Quitting.** `q` ends the game without asking only if there's no work, or the whole book has just been saved, or the file has just been read and found to have all the work. How the two books are compared is only tested, and so are Ctrl-C and leaving a complete file untouched.
-- **What's kept with a verdict.** The book keeps the same outcome as its tally, the sheet as it stood, exactly the small habits that the note uses, and whom the note imitates, if anyone. That a sheet has just the habits that you lined up is only tested.
-- **The casebook's figures.** "Fooled by" counts exactly a case's verdicts on imitations, and those of them that name the writer who was imitated. At most three habits are listed as missed, and none is passed over for one with a lower count. The other figures are only tested: each row's credit, the totals of verdicts, and the counts of misses and their order.
-- **An older book.** Bringing it up to date adds to each verdict whom its note imitates, if anyone. It changes nothing else: no case, verdict or sheet, nor their order.
-- **Styles.** Every letter is written in its writer's style. Every note is written in its author's, but an imitation takes the striking habits of the writer that it imitates. A style changes nothing but the forms of habits, and nobody slips in a striking habit. That writers seldom slip in their small habits is only tested.
-- **Secrets.** Until a note's verdict, nothing that a page can ask about the open case depends on who wrote that note or whom it imitates, beyond what its text and counts show. Nor can drawing a page try a verdict out, or compose the case again to look ahead. That goes for the question before a verdict too. A case, new or reopened, starts on a note and a page that follow from the book alone, with the cursor at the start and no prompt open. How far that page is scrolled is only tested. Any new way to read a case has to be added to `authors_are_hidden`, in src/hearing.stet.
+**The counts are right.** A note's clues count exactly the words and marks of the note and the letters, and cover each habit that the note uses once. The summary's slips are exactly the small habits that a writer's letters lean against, with the letters' own counts. Splitting text into words and the order of the slips are only tested.
+
+**Credit follows the evidence.** Declining earns 10 exactly when nobody leads by 2, and naming a writer earns 10 exactly when they wrote the note and lead by 2. Otherwise, declining or naming the author earns 3, and naming anyone else earns nothing. The open case's total counts each verdict once. Which writer a key names, and what an outcome is called, are only tested.
+
+**Everyone writes in their own style,** except that an imitation takes the striking habits of the writer that it imitates. A style changes only the forms of habits, and never slips in a striking one. That other slips are rare is only tested.
+
+**No key changes an open case,** or a verdict once it's given. A verdict is given only by `y`, at the question about that verdict, though the question's wording is only tested. Another case opens only from the casebook, or by `y` at "Start a new case?" after the last verdict.
+
+**The author stays secret.** Until the verdict, nothing that a page can ask about the case depends on who wrote the note or whom it imitates, beyond its text and counts. Drawing a page can't try a verdict out or compose the case again. Where a case opens follows from the book alone, though how far its page is scrolled is only tested. The proof covers just the ways to read a case that `authors_are_hidden` lists, in src/hearing.stet.
+
+**The book keeps every verdict,** with its sheet, its tally's outcome, the note's small habits and whom it imitates. A reopened case has exactly those verdicts, and a random case is never one that's in the book. Upgrading an older book adds whom each note imitates, and changes nothing else. That a sheet has just the habits that you lined up is only tested.
+
+**`q` asks before it loses work.** It quits unasked only if there's no work, or it has just saved the whole book or found all the work in the file. A change counts as saved only once a save has reported success. Comparing the two books, Ctrl-C and leaving a complete file untouched are only tested.
+
+**"Fooled by" is exact,** and no habit is left off the list of misses for one with a lower count. The casebook's other figures, including those counts and their order, are only tested.
 
 ## What's checked, but not proved
-- Evidence that meets the margin never points at an innocent writer. That's checked on every note as it's composed, and a draft that fails is thrown away.
-- Every note shows a striking habit, and each writer's letters show their own at least twice. Drafts are checked for that in the same way.
-- A save doesn't drop a verdict or a row that's in the file, even if another book was copied there during the game. Each save checks that, and fails if it would.
-- The build refuses any page but the tally that asks for the points or the right verdict, or tries a verdict out, by the limits in package.stet. They wouldn't stop a page from adding up the counts by itself, or src/page_pane.stet from calling the tally too soon. That's left to the tests below.
+The game throws a draft away if evidence that meets the margin would point at an innocent writer, or if it shows too few striking habits. Each save checks that it would drop no verdict or row that's in the file, and fails otherwise.
+
+The limits in package.stet let no page but the tally ask for the points or the right verdict, or try a verdict out. They wouldn't stop a page from adding up the counts itself, or src/page_pane.stet from showing the tally too soon, so tests look for that.
 
 ## What's only tested
-- **The counts on the screen.** One test plays 25 cases from the screen alone, recounts every habit's figures by its own method, and has to score 80 of 80. Another recounts ordinary words in six cases, and a third recounts the summary's slips in random ones.
-- **Explanations.** On random cases, the tally's ticks, who is level and its "winning … but losing …" words are recounted from the screen. Its headline, the credit and the summary are compared with the real authors, models and habits.
-- **That no page gives the answer away.** The same keys are pressed in two cases that read alike but have different authors, models and real habits. The screens have to match, colours included, until the verdict, and so at each question before it. In other tests, one of the two is opened in each way that the game has, while the other is played to the same note.
-- **That no page tells whether a note is thin, or who leads.** The same keys are pressed in three cases that differ only in their letters' small habits. Nobody leads in two of them, and the third may have any right verdict. Until the verdict, each row of its screen has to match one of the other two, colours included, but for which way round its counts go. The letters are altered after the case is composed, so this wouldn't see a hint that was stored when the case began.
-- **That the casebook matches the tallies.** Random cases are played, and every figure is recounted from the tallies that reopen. The book stores each outcome, and a checksum catches damage, but the game doesn't judge old cases again to check them.
-- **Saving.** The whole game runs on a simulated machine, with kills, power cuts, a full or failing disk and other games on the same book. Two books that the older game wrote are among the tests. A script times the built game on an older book of 1,000 cases, before and after it's saved.
-- **What quitting leaves in the file.** Random play is mixed with removing or replacing the book, and the file is checked after `q` or Ctrl-C.
-- That a damaged book is told from another file, and that a failed save gives the right reason, which fits 72 columns.
-- **Composing a case:** how habits are shared out, the mix of notes, that no pattern is used twice, and that it comes to an end.
-- That sentences are sound in both forms of each habit. The words next to each use are checked against lists of settings that suit both, which is less than a full grammar.
-- That a case number keeps its writers, habits, counts, authors and verdicts, for cases 1 to 200.
-- That "Fooled" starts in the same column in every row, and fits 72 columns with case numbers of any length.
-- That each count starts under its heading, whatever was typed. That goes by Unicode's widths, and a terminal may have its own for a rare character.
-- What each key does, including when `q` and `n` ask first, and that Esc closes a prompt when another key comes right behind it.
+Tests recount the figures and explanations from the screen alone, and have to earn full credit that way in 25 cases. They recount the casebook from its tallies too. The game itself trusts the outcomes that it saved, behind a checksum, and doesn't judge old cases again.
+
+Other tests press the same keys in cases that differ only in their authors, or in who leads, and compare the screens until the verdict. They alter a case after it's composed, so they wouldn't see a hint about who leads that was stored as it began.
+
+Saving and quitting are tested on a simulated machine, with kills, power cuts, failing disks, replaced files and other games on the same book. A script times the built game on a book of 1,000 cases.
+
+What each key does, the layout and the messages are only tested. Columns go by Unicode's widths, and a terminal may have its own for a rare character. Composing a case is only tested too, including its mix of habits and notes, and that it comes to an end. Cases 1 to 200 are checked to keep their puzzles. Sentences are checked against lists of settings that suit both forms of a habit, which is less than a full grammar.
 
 ## The code
-In src/, document, habits, patterns, affairs, cast and casefile compose a case. evidence weighs a note, and hearing gives credit and keeps each note's author private until its verdict. book holds the player's work, figures adds it up, and book_file saves it, behind the port in shelf. app and view hold the screen's state and keys, and the other modules lay out its pages.
+| In src/ | What it does |
+|-|-|
+| document, habits, patterns, affairs, cast, casefile | Compose a case |
+| evidence, hearing | Weigh a note, give credit, and keep the author private until the verdict |
+| book, figures, old_books | Hold your work, add it up, and upgrade an older book |
+| shelf, book_file | Save the book, as a port and its provider |
+| main, app | Start the game, hold its state, and decide when to save |
+| view, case_screen, casebook_screen, page_pane | Draw the frame, the two screens, and the pane that scrolls |
+| commands, prompts | Handle the keys, and ask questions |
+| rules, letters, line_up, sheet, tally, summary, casebook | Lay out a page each |
+| layout, count_table, colours, widgets | Supply what the pages and screens share |
+
+A module's tests are beside it, and AGENTS.md says where the others are.

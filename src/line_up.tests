@@ -23,7 +23,7 @@ test "a line-up has one line for each use that it counts" {
   }
 }
 
-test "case 12 has the row that README.md quotes" {
+test "in case 12, the line-up of \"till\" has the row that README.md quotes" {
   var player = Player(12, (80, 100))
   screen = player.press("/till\r")
   expect cells(screen, "A small habit") == ["Note", "Ashdown", "Ellery", "Okafor", "Quill"]

@@ -80,3 +80,23 @@ test "the tally stars the clues that weren't lined up before the verdict" {
   expect screen.lines().count(line => line.contains(" vs ") and line.contains(" * "))
     == clues.size - 1
 }
+
+test "the keys in README.md lead to the tally that it quotes" {
+  var player = Player(12)
+  lines = player.press("/till\r/whilst\r/among\r/on\r/perhaps\r/;\rwvty").lines()
+  expect lines[8..21].map(line => line.trim()) == [
+    `Rightly declined, +10. Imogen Okafor wrote it. Okafor leads Quill by only 1`,
+    `(the margin is 2), winning "whilst", "perhaps" but losing "on".`,
+    `Small habits           Note  Ashdown  Ellery   Okafor   Quill`,
+    `whilst vs while        1–0   0–2      0–3      6–0 ✓    2–2`,
+    `among vs amongst       2–0   0–3      2–5      2–0 ✓    3–0 ✓`,
+    `on vs upon             1–0   0–1      1–0 ✓    1–4      5–0 ✓`,
+    `till vs until          1–0   4–0 ✓    0–2      1–3      0–4`,
+    `perhaps vs maybe       1–0   0–0      1–4      5–0 ✓    0–3`,
+    `; vs :                 2–0   4–0 ✓    5–0 ✓    3–0 ✓    3–0 ✓`,
+    `Points                       2        2        4        3`,
+    `Striking (no points)   Note  Ashdown  Ellery   Okafor   Quill`,
+    `shew vs show *         1–0   0–2      0–2      3–0 ✓    0–2`,
+    `✓ favours the same form as the note   * you didn't line this up`,
+  ]
+}
